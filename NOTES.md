@@ -1,0 +1,23 @@
+# Notes
+
+## Open questions
+- **What exactly did the old estimator do?** The spec gives its two faults and no source, so it was
+  written here from those. It rounds to hundredths and then to tenths, finds a rung for each
+  reading separately, and quotes the base price of the lowest of the three. It gets the buyer's own
+  limits and base prices, so a difference never comes from stale numbers.
+- **How large is a blend?** The spec doesn't say. The farmer gives the size of the load, and every
+  way of filling it from the two bins is tried.
+- **What is a better grade, if grades aren't a ladder?** Here it's another grade than the bin gets
+  alone, at a higher price per tonne.
+- **Can deductions exceed the price?** Here they stop at a price of zero.
+
+## Rules that must always hold
+1. My load gets a grade only if it meets every limit of that grade, including a protein ceiling.
+2. Of the grades that my load meets, I get the one that pays most after bonuses and deductions.
+3. Each reading is rounded once, the way the buyer's table says. A blend is mixed from the
+   unrounded readings.
+4. A suggested blend is in whole kilograms, fills the load, and never takes more than a bin holds.
+5. A suggested blend really reaches a better grade, and never earns less than selling the same
+   wheat unblended.
+6. I'm warned about every load and every mix for which the old estimator promises more than the
+   buyer pays, and about no others.
