@@ -1,0 +1,91 @@
+// What's measured in wheat, and the one place where a measurement is rounded.
+
+type FourPlaces = Decimal(4)
+
+// A unit of this type is one part per million.
+pub type Percent = FourPlaces where 0 <= it <= 100
+
+// The limit is 100,000 tonnes. It keeps a weight times a price inside an Int.
+pub type Kg = Int where 0 <= it <= 100_000_000
+
+pub type Measure = protein | moisture | undersized
+
+// Readings as they came from the tester.
+pub data Readings { protein: Percent, moisture: Percent, undersized: Percent }
+
+pub type Places = Int where 0 <= it <= 4
+pub type Mode = half_up | half_even | down | up
+pub data Rounding { places: Places, mode: Mode }
+
+// How a buyer rounds each reading.
+pub data Roundings { protein: Rounding, moisture: Rounding, undersized: Rounding }
+
+// Grading takes only this type. No other module can make one, and nothing here takes one, so a
+// reading can't be graded unrounded or by another rule.
+pub type Rounded {
+  pub readonly protein: Percent,
+  pub readonly moisture: Percent,
+  pub readonly undersized: Percent,
+}
+
+pub fn Rounded.get(self, measure: Measure) -> Percent {
+  match measure {
+    :protein => @protein
+    :moisture => @moisture
+    :undersized => @undersized
+  }
+}
+
+pub fn Roundings.round_load(self, load: Readings) -> Rounded {
+  claim @protein.gives(result.protein, load.protein.units, 1)
+  claim @moisture.gives(result.moisture, load.moisture.units, 1)
+  claim @undersized.gives(result.undersized, load.undersized.units, 1)
+
+  Rounded {
+    protein: @protein.round(load.protein.units, 1),
+    moisture: @moisture.round(load.moisture.units, 1),
+    undersized: @undersized.round(load.undersized.units, 1),
+  }
+}
+
+// The gap between two rounded values, in parts per million.
+table step_size(places: Places) -> Int {
+  0 => 10_000
+  1 => 1000
+  2 => 100
+  3 => 10
+  4 => 1
+}
+
+// Says that `rounded` is the exact fraction `total / kg`, in parts per million, rounded this way.
+spec fn Rounding.gives(self, rounded: Percent, total: Int, kg: Int) -> Bool {
+  step = step_size(@places)
+  error = rounded.units * kg - total
+  gap = step * kg
+  is_even = rounded.units % (2 * step) == 0
+  rounded.units % step == 0 and match @mode {
+    :down => -gap < error <= 0
+    :up => 0 <= error < gap
+    :half_up => -gap < 2 * error <= gap
+    :half_even => -gap < 2 * error < gap or (is_even and -gap <= 2 * error <= gap)
+  }
+}
+
+// Takes a fraction, so that a blend's average isn't rounded on its way here.
+fn Rounding.round(self, total: Int, kg: Kg) -> Percent {
+  require kg > 0 and 0 <= total <= 1_000_000 * kg
+  claim @gives(result, total, kg)
+
+  step = step_size(@places)
+  gap = step * kg
+  steps = total / gap
+  rest = total % gap
+  goes_up = match @mode {
+    :down => false
+    :up => rest > 0
+    :half_up => 2 * rest >= gap
+    :half_even => 2 * rest > gap or (2 * rest == gap and steps % 2 == 1)
+  }
+
+  FourPlaces.units(if goes_up { (steps + 1) * step } else { steps * step })
+}
