@@ -1,6 +1,6 @@
 // What's measured in wheat, and the one place where a measurement is rounded.
 
-type FourPlaces = Decimal(4)
+pub type FourPlaces = Decimal(4)
 
 // A unit of this type is one part per million.
 pub type Percent = FourPlaces where 0 <= it <= 100

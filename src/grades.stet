@@ -1,0 +1,136 @@
+// A buyer's table, and the grade and price that it gives a load.
+import ./readings { Kg, Measure, Percent, Readings, Rounded, Roundings }
+
+pub type Money = Decimal(2)
+
+// Prices are per tonne. The upper limits here only keep the arithmetic inside an Int.
+pub type BasePrice = Money where 0 < it <= 1_000_000
+pub type Rate = Money where 0 <= it <= 10_000
+pub type Adjustments = List<Adjustment> where it.size <= 100
+
+// The most is the highest base price, with 100 bonuses of 100 points at the highest rate.
+pub type Price = Money where 0 <= it <= 101_000_000
+
+pub type Name = Text where is_name(it), "must be one line of text, and not blank"
+
+fn is_name(text: Str) -> Bool {
+  not text.is_blank() and text.char_list().all(char => not char.is_unsafe_to_print())
+}
+
+pub type Side = above | below
+
+// A bonus or a deduction. It counts the percentage points by which a reading is above or below
+// `from`, and stops counting at `to`.
+pub data Adjustment { reading: Measure, side: Side, from: Percent, to: Percent?, per_point: Rate }
+  where to is not some(end) or (if side is :above { from < end } else { end < from }),
+    "\"to\" must be on the given side of \"from\""
+
+pub data Grade {
+  name: Name,
+  price: BasePrice,
+  min_protein: Percent = 0,
+  max_protein: Percent = 100,
+  max_moisture: Percent = 100,
+  max_undersized: Percent = 100,
+  bonuses: Adjustments = [],
+  deductions: Adjustments = [],
+} where min_protein <= max_protein, "min_protein is above max_protein"
+
+pub type Grades = List<Grade>
+  where not it.is_empty() and has_distinct_names(it), "must list grades, each with its own name"
+
+fn has_distinct_names(grades: [Grade]) -> Bool {
+  Set.of(grades.map(grade => grade.name)).size == grades.size
+}
+
+pub data Table { rounding: Roundings, grades: Grades }
+
+// `grade` is a position in the table.
+pub data Offer { grade: Size, price: Price }
+
+pub type Limit = protein_floor | protein_ceiling | moisture | undersized
+
+// Returns the first limit that the readings miss, or none if they meet them all.
+pub fn Grade.missed_limit(self, readings: Rounded) -> Limit? {
+  claim (result is none) == @is_met_by(readings)
+
+  if readings.protein < @min_protein { return :protein_floor }
+  if readings.protein > @max_protein { return :protein_ceiling }
+  if readings.moisture > @max_moisture { return :moisture }
+  if readings.undersized > @max_undersized { return :undersized }
+  none
+}
+
+pub spec fn Grade.is_met_by(self, readings: Rounded) -> Bool {
+  @min_protein <= readings.protein <= @max_protein
+    and readings.moisture <= @max_moisture
+    and readings.undersized <= @max_undersized
+}
+
+// A reading has 10,000 units to the point, so adjustments are exact in ten-thousandths of a cent.
+const parts_per_cent = 10_000
+
+type Parts = Int where 0 <= it <= 1_000_000_000_000
+
+fn Adjustment.amount(self, readings: Rounded) -> Parts {
+  value = readings.get(@reading)
+  distance = match @side {
+    :above => min(value, @to else 100).units - @from.units
+    :below => @from.units - max(value, @to else 0).units
+  }
+
+  max(distance, 0) * @per_point.units
+}
+
+// Adds everything up exactly, and then rounds to the nearest cent.
+pub fn Grade.price_for(self, readings: Rounded) -> Price {
+  claim if @deductions.is_empty() { result >= @price }
+  claim if @bonuses.is_empty() { result <= @price }
+
+  bonuses = @bonuses.sum(bonus => bonus.amount(readings))
+  deductions = @deductions.sum(deduction => deduction.amount(readings))
+  parts = @price.units * parts_per_cent + bonuses - deductions
+
+  // Deductions can use up the price, but the farm never pays to deliver.
+  if parts < 0 { return 0 }
+  Money.units((parts + parts_per_cent / 2) / parts_per_cent)
+}
+
+// Returns none if the buyer rejects the wheat. Of grades that pay the same, the first one wins.
+pub fn Table.best_offer(self, readings: Rounded) -> Offer? {
+  // A load is rejected only if it meets no grade.
+  claim (result is none) == every grade in @grades { not grade.is_met_by(readings) }
+
+  // It meets every limit of the grade that it gets, and is paid that grade's price.
+  claim if result is some(offer) {
+    offer.grade < @grades.size
+      and @grades[offer.grade].is_met_by(readings)
+      and offer.price == @grades[offer.grade].price_for(readings)
+  }
+
+  // No grade that it meets would have paid more.
+  claim if result is some(offer) {
+    every grade in @grades {
+      if grade.is_met_by(readings) { grade.price_for(readings) <= offer.price }
+    }
+  }
+
+  var best: Offer? = none
+  for at, grade in @grades {
+    if grade.missed_limit(readings) is not none { continue }
+    price = grade.price_for(readings)
+    if best is not some(offer) or price > offer.price { best = Offer { grade: at, price } }
+  }
+
+  best
+}
+
+pub fn Table.offer_for_load(self, load: Readings) -> Offer? {
+  @best_offer(@rounding.round_load(load))
+}
+
+// Rejected wheat earns nothing.
+pub fn price_of(offer: Offer?) -> Price { offer?.price else 0 }
+
+// Returns the payment for a weight of wheat, to the nearest cent.
+pub fn payment(price: Price, kg: Kg) -> Money { (price * kg).div(1000, :half_up) }

@@ -1,0 +1,72 @@
+import ./samples { feed, hard, noodle, sample_table, standard, table_of, wheat }
+
+fn grade_of(load: Readings) -> Size? { sample_table().offer_for_load(load)?.grade }
+fn price_paid(table: Table, load: Readings) -> Price { price_of(table.offer_for_load(load)) }
+
+test "a reading that rounds onto a limit meets it, and the next one down or up misses" {
+  expect grade_of(wheat(12.95)) == hard
+  expect grade_of(wheat(12.9499)) == standard
+  expect grade_of(wheat(13, moisture: 13.5499)) == hard
+  expect grade_of(wheat(13, moisture: 13.55)) == feed
+  expect grade_of(wheat(13, undersized: 5.0499)) == hard
+  expect grade_of(wheat(13, undersized: 5.05)) == feed
+}
+
+test "more protein can mean a worse grade" {
+  expect grade_of(wheat(11.5499)) == noodle
+  expect grade_of(wheat(11.55)) == standard
+}
+
+test "a load that meets no grade is rejected" {
+  expect grade_of(wheat(13, moisture: 14.05)) is none
+  expect price_paid(sample_table(), wheat(13, moisture: 14.05)) == 0
+}
+
+test "bonuses and deductions count rounded points, as far as their end" {
+  table = sample_table()
+  expect price_paid(table, wheat(13)) == 340
+  expect price_paid(table, wheat(13.74)) == 343.50
+  expect price_paid(table, wheat(17)) == 350
+  expect price_paid(table, wheat(14, moisture: 13.2)) == 339.40
+}
+
+fn low_protein_deduction(to: Percent?, per_point: Rate) -> Adjustment {
+  Adjustment { reading: :protein, side: :below, from: 12, to, per_point }
+}
+
+test "an adjustment can count downward" {
+  table = table_of([Grade { name: "A", price: 300, deductions: [low_protein_deduction(10, 4)] }])
+  expect price_paid(table, wheat(12.5)) == 300
+  expect price_paid(table, wheat(11.5)) == 298
+  expect price_paid(table, wheat(8)) == 292
+}
+
+test "a price is rounded once, after its adjustments are added up" {
+  tiny = low_protein_deduction(none, 0.03)  // This takes 0.3 cents for each tenth of a point.
+  table = table_of([Grade { name: "A", price: 300, deductions: [tiny, tiny, tiny, tiny, tiny] }])
+  expect price_paid(table, wheat(11.9)) == 299.99
+}
+
+test "deductions stop at a price of zero" {
+  deductions: Adjustments = [low_protein_deduction(none, 200)]
+  expect table_of([Grade { name: "A", price: 300, deductions }]).offer_for_load(wheat(5))
+    == Offer { grade: 0, price: 0 }
+}
+
+test "deductions can make a cheaper grade the best-paying one, and a tie goes to the first" {
+  table = table_of([
+    Grade { name: "Dear", price: 300, deductions: [low_protein_deduction(none, 10)] },
+    Grade { name: "Cheap", price: 290 },
+  ])
+  expect table.offer_for_load(wheat(11)) == Offer { grade: 0, price: 290 }
+  expect table.offer_for_load(wheat(10.9)) == Offer { grade: 1, price: 290 }
+}
+
+test "the highest price on the heaviest load fits" {
+  bonus = Adjustment { reading: :protein, side: :above, from: 0, to: none, per_point: 10_000 }
+  table = table_of([Grade { name: "A", price: 1_000_000, bonuses: List.filled(100, bonus) }])
+  expect payment(price_paid(table, wheat(100)), 100_000_000) == 10_100_000_000_000
+}
+
+expect payment(339.45, 100) == 33.95
+expect payment(339.44, 100) == 33.94
