@@ -1,4 +1,5 @@
 // A buyer's table, and the grade and price that it gives a load.
+import json { Json }
 import ./readings { Kg, Measure, Percent, Readings, Rounded, Roundings }
 
 pub type Money = Decimal(2)
@@ -44,6 +45,11 @@ fn has_distinct_names(grades: [Grade]) -> Bool {
 }
 
 pub data Table { rounding: Roundings, grades: Grades }
+
+pub Table is Json
+
+// An unknown name is refused, since a misspelled limit would otherwise be no limit.
+pub fn Table.parse(text: Str) -> Table { json.decode_strict<Table>(text) }
 
 // `grade` is a position in the table.
 pub data Offer { grade: Size, price: Price }

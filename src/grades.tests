@@ -70,3 +70,34 @@ test "the highest price on the heaviest load fits" {
 
 expect payment(339.45, 100) == 33.95
 expect payment(339.44, 100) == 33.94
+
+const example_table: [u8] = embed "../examples/buyer.json"
+
+fn example_text() -> Text { example_table.utf8_lossy() }
+
+test "the example file is the sample table" { expect Table.parse(example_text()) == sample_table() }
+
+fn refusal_with(before: Str, after: Str) -> Text {
+  _ = Table.parse(example_text().replace(before, after)) catch e { return "{e}" }
+  "accepted"
+}
+
+test "a mistake in a table is refused, with its place" {
+  expect refusal_with("max_protein", "max_protien")
+    == `"grades[1]": line 20: max_protien isn't allowed here. Did you mean max_protein?`
+  expect refusal_with(`"max_protein": 11.5`, `"max_protein": 9.4`)
+    == `"grades[1]": min_protein is above max_protein`
+  expect refusal_with(`"max_moisture": 14.0`, `"max_moisture": 140`)
+    == `"grades[3].max_moisture": must be 0 to 100`
+  expect refusal_with(`"to": 15.0`, `"to": 12.0`)
+    == `"grades[0].bonuses[0]": "to" must be on the given side of "from"`
+  expect refusal_with("340.00", "340.005")
+    == `"grades[0].price": must have at most 2 digits after the point`
+  expect refusal_with("340.00", "0") == `"grades[0].price": must be more than 0 and at most 1000000`
+  expect refusal_with("8.00", "-8.00") == `"grades[0].deductions[0].per_point": must be 0 to 10000`
+  expect refusal_with("Noodle", "Hard") == `"grades": must list grades, each with its own name`
+  expect refusal_with("Noodle", " ") == `"grades[1].name": must be one line of text, and not blank`
+  expect refusal_with(`"places": 1`, `"places": 5`) == `"rounding.protein.places": must be 0 to 4`
+  expect refusal_with("half_up", "nearest")
+    == `"rounding.protein.mode": must be half_up, half_even, down or up`
+}
