@@ -1,0 +1,52 @@
+// Asks the old estimator about a buyer's table, and judges its answers.
+import ./grades { Grade, Limit, Offer, Price, Table, price_of }
+import ./old_estimator { OldEstimator, Rung, Sample }
+import ./readings { Readings, Rounded }
+
+// The old estimator takes the dearest grade for the strictest. Returns positions in the table.
+fn ladder_order(table: Table) -> List<Size> {
+  positions: List<Size> = List.filled_by(table.grades.size, at => at)
+  positions.sorted_by(at => -table.grades[at].price.units)
+}
+
+// A rung has no place for a protein ceiling, a bonus or a deduction.
+fn to_rung(grade: Grade) -> Rung {
+  Rung {
+    min_protein: grade.min_protein.units,
+    max_moisture: grade.max_moisture.units,
+    max_undersized: grade.max_undersized.units,
+  }
+}
+
+fn ladder(table: Table) -> List<Rung> { ladder_order(table).map(at => to_rung(table.grades[at])) }
+
+fn to_sample(readings: Readings) -> Sample {
+  Sample {
+    protein: readings.protein.units,
+    moisture: readings.moisture.units,
+    undersized: readings.undersized.units,
+  }
+}
+
+// The old estimator promises a grade's base price.
+fn promise_of(table: Table, rung: Size?) -> Offer? {
+  grade = ladder_order(table).get(try rung) else panic("the old estimator stays on its ladder")
+  Offer { grade, price: table.grades[grade].price }
+}
+
+pub fn promise_for_load(table: Table, load: Readings) -> Offer? {
+  promise_of(table, OldEstimator.grade_load(ladder(table), to_sample(load)))
+}
+
+// Why the buyer pays less than the old estimator promised.
+pub type Letdown = misses(Limit) | deductions
+
+// Returns none if the buyer pays at least what was promised.
+pub fn letdown(table: Table, readings: Rounded, promise: Offer?) -> Letdown? {
+  claim (result is not none) == (price_of(table.best_offer(readings)) < price_of(promise))
+
+  promised = try promise
+  if price_of(table.best_offer(readings)) >= promised.price { return none }
+  if table.grades[promised.grade].missed_limit(readings) is some(limit) { return :misses(limit) }
+  :deductions
+}

@@ -1,0 +1,45 @@
+import ./samples { feed, hard, noodle, sample_table, table_of, wheat }
+
+fn letdown_for(load: Readings) -> Letdown? {
+  table = sample_table()
+  letdown(table, table.rounding.round_load(load), promise_for_load(table, load))
+}
+
+test "the ladder goes by price, whatever the table's order" {
+  table = table_of(sample_table().grades.reversed())
+  expect promise_for_load(table, wheat(14)) == Offer { grade: 3, price: 340 }
+  expect promise_for_load(table, wheat(8)) == Offer { grade: 0, price: 230 }
+}
+
+test "rounding twice promises a grade that the load narrowly misses" {
+  expect promise_for_load(sample_table(), wheat(12.945))?.grade == hard
+  expect letdown_for(wheat(12.945)) == :misses(:protein_floor)
+  expect letdown_for(wheat(12.95)) is none
+}
+
+test "the ladder overlooks a protein ceiling" {
+  expect promise_for_load(sample_table(), wheat(12))?.grade == noodle
+  expect letdown_for(wheat(12)) == :misses(:protein_ceiling)
+}
+
+test "the ladder overlooks a cheaper grade's tighter limit" {
+  expect letdown_for(wheat(10, moisture: 13)) == :misses(:moisture)
+}
+
+test "the right grade can still disappoint, unless a bonus makes up for its deductions" {
+  expect letdown_for(wheat(13, moisture: 13)) == :deductions
+  expect letdown_for(wheat(13.8, moisture: 13)) is none
+}
+
+test "promising too little, or nothing, is no letdown" {
+  expect promise_for_load(sample_table(), wheat(13, undersized: 5.045))?.grade == feed
+  expect letdown_for(wheat(13, undersized: 5.045)) is none
+  expect promise_for_load(sample_table(), wheat(13, moisture: 15)) is none
+  expect letdown_for(wheat(13, moisture: 15)) is none
+}
+
+test "a promise for wheat that the buyer rejects is a letdown" {
+  table = table_of([Grade { name: "Soft", price: 300, max_protein: 10 }])
+  expect letdown(table, table.rounding.round_load(wheat(11)), promise_for_load(table, wheat(11)))
+    == :misses(:protein_ceiling)
+}
