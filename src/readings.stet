@@ -20,6 +20,14 @@ pub data Rounding { places: Places, mode: Mode }
 // How a buyer rounds each reading.
 pub data Roundings { protein: Rounding, moisture: Rounding, undersized: Rounding }
 
+pub fn Roundings.get(self, measure: Measure) -> Rounding {
+  match measure {
+    :protein => @protein
+    :moisture => @moisture
+    :undersized => @undersized
+  }
+}
+
 // Grading takes only this type. No other module can make one, and nothing here takes one, so a
 // reading can't be graded unrounded or by another rule.
 pub type Rounded {
