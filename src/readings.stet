@@ -56,6 +56,40 @@ pub fn Roundings.round_load(self, load: Readings) -> Rounded {
   }
 }
 
+// How much of each of two wheats goes into a blend.
+pub data Mix { first_kg: Kg, second_kg: Kg } where 0 < first_kg + second_kg <= 100_000_000
+
+pub fn Mix.kg(self) -> Kg { @first_kg + @second_kg }
+
+// Divided by the mix's weight, this is the blend's exact reading in parts per million.
+fn Mix.weighted_total(self, first: Percent, second: Percent) -> Int {
+  claim result == first.units * @first_kg + second.units * @second_kg
+  claim 0 <= result <= 1_000_000 * @kg()
+
+  first.units * @first_kg + second.units * @second_kg
+}
+
+pub fn Roundings.round_blend(self, first: Readings, second: Readings, mix: Mix) -> Rounded {
+  claim @protein.gives(result.protein, mix.weighted_total(first.protein, second.protein), mix.kg())
+  claim @moisture.gives(
+    result.moisture,
+    mix.weighted_total(first.moisture, second.moisture),
+    mix.kg(),
+  )
+  claim @undersized.gives(
+    result.undersized,
+    mix.weighted_total(first.undersized, second.undersized),
+    mix.kg(),
+  )
+
+  kg = mix.kg()
+  Rounded {
+    protein: @protein.round(mix.weighted_total(first.protein, second.protein), kg),
+    moisture: @moisture.round(mix.weighted_total(first.moisture, second.moisture), kg),
+    undersized: @undersized.round(mix.weighted_total(first.undersized, second.undersized), kg),
+  }
+}
+
 // The gap between two rounded values, in parts per million.
 table step_size(places: Places) -> Int {
   0 => 10_000

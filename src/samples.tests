@@ -1,10 +1,13 @@
 // A buyer's table and other values that the tests of several modules share.
 import ./grades { Adjustment, Grade, Table }
-import ./readings { Percent, Readings, Rounding, Roundings }
+import ./lots { Lot }
+import ./readings { Kg, Percent, Readings, Rounding, Roundings }
 
 pub fn wheat(protein: Percent, moisture: Percent = 11, undersized: Percent = 3) -> Readings {
   Readings { protein, moisture, undersized }
 }
+
+pub fn bin(kg: Kg, readings: Readings) -> Lot { Lot { name: "bin", kg, readings } }
 
 // Returns a table that rounds every reading to the nearest tenth.
 pub fn table_of(take grades: List<Grade>) -> Table {

@@ -1,0 +1,134 @@
+// The ways of filling one load from two bins, and the best of them.
+//
+// A mix is named by how many kilograms it takes from the first bin. Every one is tried, since with
+// ceilings and adjustments the price can rise and fall anywhere between the two ends.
+import ./grades { Money, Offer, Table, payment, price_of }
+import ./lots { Lot }
+import ./readings { Kg, Mix, Rounded }
+
+// It takes a kilogram from each bin to make a blend.
+pub type LoadKg = Kg where it >= 2
+
+pub type Blend {
+  pub readonly table: Table,
+  pub readonly first: Lot,
+  pub readonly second: Lot,
+  pub readonly kg: LoadKg,
+  pub readonly first_offer: Offer?,
+  pub readonly second_offer: Offer?,
+}
+  claim @first.kg > 0 and @second.kg > 0 and @first.kg + @second.kg >= @kg
+  claim @first_offer == @table.offer_for_load(@first.readings)
+  claim @second_offer == @table.offer_for_load(@second.readings)
+
+pub type Refusal = empty_bin(Text) | not_enough_wheat(Int)
+
+pub fn Blend.new(table: Table, first: Lot, second: Lot, kg: LoadKg) -> Blend {
+  claim succeeds == (first.kg > 0 and second.kg > 0 and first.kg + second.kg >= kg)
+  claim if succeeds {
+    result.table == table and result.first == first and result.second == second and result.kg == kg
+  }
+
+  if first.kg == 0 { fail Refusal.empty_bin(first.name) }
+  if second.kg == 0 { fail Refusal.empty_bin(second.name) }
+  if first.kg + second.kg < kg { fail Refusal.not_enough_wheat(first.kg + second.kg) }
+  first_offer = table.offer_for_load(first.readings)
+  second_offer = table.offer_for_load(second.readings)
+  Blend { table, first, second, kg, first_offer, second_offer }
+}
+
+// The least and the most that the first bin can give.
+pub fn Blend.least(self) -> Kg { max(1, @kg - @second.kg) }
+pub fn Blend.most(self) -> Kg { min(@first.kg, @kg - 1) }
+
+pub fn Blend.can_take(self, first_kg: Int) -> Bool {
+  claim result == (1 <= first_kg <= @first.kg and 1 <= @kg - first_kg <= @second.kg)
+
+  @least() <= first_kg <= @most()
+}
+
+pub fn Blend.mix(self, first_kg: Int) -> Mix {
+  require 0 <= first_kg <= @kg
+
+  Mix { first_kg, second_kg: @kg - first_kg }
+}
+
+pub fn Blend.readings_at(self, first_kg: Int) -> Rounded {
+  require 0 <= first_kg <= @kg
+
+  @table.rounding.round_blend(@first.readings, @second.readings, @mix(first_kg))
+}
+
+pub fn Blend.offer_at(self, first_kg: Int) -> Offer? {
+  require 0 <= first_kg <= @kg
+
+  @table.best_offer(@readings_at(first_kg))
+}
+
+// Grades have no order, so a better one is another grade at a higher price.
+pub fn is_better_grade(blended: Offer?, alone: Offer?) -> Bool {
+  blended?.grade != alone?.grade and price_of(blended) > price_of(alone)
+}
+
+pub fn Blend.upgrades_a_bin(self, offer: Offer?) -> Bool {
+  is_better_grade(offer, @first_offer) or is_better_grade(offer, @second_offer)
+}
+
+// What a mix's wheat would earn if each bin's part were delivered by itself.
+pub fn Blend.payment_apart(self, mix: Mix) -> Money {
+  payment(price_of(@first_offer), mix.first_kg) + payment(price_of(@second_offer), mix.second_kg)
+}
+
+// Returns what a mix earns beyond selling its wheat apart, or 0 if it reaches no better grade.
+fn Blend.gain_at(self, first_kg: Int) -> Money {
+  require 0 <= first_kg <= @kg
+
+  offer = @offer_at(first_kg)
+  if not @upgrades_a_bin(offer) { return 0 }
+  payment(price_of(offer), @kg) - @payment_apart(@mix(first_kg))
+}
+
+// Returns the mix that gains most by reaching a better grade, or none if no such mix gains
+// anything. Of equal mixes, it's the one that takes least from the first bin.
+pub fn Blend.suggest(self) -> Mix? {
+  // It fills the load, and takes no more than either bin holds.
+  claim if result is some(mix) {
+    mix.first_kg + mix.second_kg == @kg
+      and mix.first_kg <= @first.kg
+      and mix.second_kg <= @second.kg
+  }
+
+  // It really reaches a better grade, and the farm is paid more than without blending.
+  claim if result is some(mix) {
+    blended = @table.best_offer(@table.rounding.round_blend(@first.readings, @second.readings, mix))
+    first_alone = @table.offer_for_load(@first.readings)
+    second_alone = @table.offer_for_load(@second.readings)
+    (is_better_grade(blended, first_alone) or is_better_grade(blended, second_alone))
+      and payment(price_of(blended), @kg)
+        > payment(price_of(first_alone), mix.first_kg)
+          + payment(price_of(second_alone), mix.second_kg)
+  }
+
+  // No mix that would gain more is overlooked.
+  claim every first_kg in @least()..=@most() {
+    @gain_at(first_kg) <= if result is some(mix) { @gain_at(mix.first_kg) } else { 0 }
+  }
+
+  var best: Mix? = none, best_gain: Money = 0
+  for first_kg in @least()..@most() + 1 {
+    invariant every earlier in @least()..first_kg { @gain_at(earlier) <= best_gain }
+    invariant if best is some(mix) {
+      @can_take(mix.first_kg)
+        and mix.kg() == @kg
+        and best_gain == @gain_at(mix.first_kg)
+        and best_gain > 0
+    } else {
+      best_gain == 0
+    }
+
+    gain = @gain_at(first_kg)
+    if gain > best_gain { (best, best_gain) = (@mix(first_kg), gain) }
+  }
+
+  best
+}

@@ -1,0 +1,58 @@
+import ./readings { Readings }
+import ./samples { bin, feed, hard, noodle, sample_table, standard, wheat }
+
+fn blend_of(first: Readings, second: Readings) -> Blend {
+  Blend(sample_table(), bin(1000, first), bin(1000, second), 1000) catch _ { panic("they fill it") }
+}
+
+test "a blend is mixed from unrounded readings" {
+  // Rounded first, these would be 12.9 and 13.0, whose average rounds to 13.0.
+  expect blend_of(wheat(12.86), wheat(12.96)).offer_at(500)?.grade == standard
+
+  // The average is 12.94995, which would be 12.95 if it were kept to four places on the way.
+  expect blend_of(wheat(12.9499), wheat(12.95)).offer_at(500)?.grade == standard
+}
+
+test "the suggestion uses just enough of the better wheat" {
+  blend = blend_of(wheat(14), wheat(12))
+  expect blend.suggest() == Mix { first_kg: 475, second_kg: 525 }
+  expect blend.offer_at(475)?.grade == hard
+  expect blend.offer_at(474)?.grade == standard
+}
+
+test "under a ceiling, a blend can beat both of its bins" {
+  blend = blend_of(wheat(12.5), wheat(8.5))
+  expect (blend.first_offer?.grade, blend.second_offer?.grade) == (standard, feed)
+  expect blend.suggest() == Mix { first_kg: 238, second_kg: 762 }
+  expect blend.offer_at(238)?.grade == noodle
+}
+
+test "a small bin limits the suggestion" {
+  table = sample_table()
+  expect Blend(table, bin(1000, wheat(14)), bin(300, wheat(12)), 1000).suggest()
+    == Mix { first_kg: 700, second_kg: 300 }
+  expect Blend(table, bin(475, wheat(14)), bin(1000, wheat(12)), 1000).suggest()
+    == Mix { first_kg: 475, second_kg: 525 }
+  expect Blend(table, bin(474, wheat(14)), bin(1000, wheat(12)), 1000).suggest() is none
+}
+
+test "a better grade for one bin isn't suggested if the other loses more" {
+  blend = Blend(sample_table(), bin(900, wheat(13)), bin(100, wheat(13, undersized: 5.1)), 1000)
+  expect blend.suggest() == Mix { first_kg: 900, second_kg: 100 }
+
+  loser = Blend(sample_table(), bin(900, wheat(13)), bin(100, wheat(8)), 1000)
+  expect loser.upgrades_a_bin(loser.offer_at(900))
+  expect loser.suggest() is none
+}
+
+test "dry wheat can carry rejected wheat into a grade" {
+  expect blend_of(wheat(8, moisture: 12), wheat(8, moisture: 16)).suggest()
+    == Mix { first_kg: 488, second_kg: 512 }
+}
+
+test "bins that can't fill the load are refused" {
+  table = sample_table()
+  expect Blend(table, bin(400, wheat(9)), bin(599, wheat(9)), 1000) fails :not_enough_wheat(999)
+  expect Blend(table, bin(0, wheat(9)), bin(1000, wheat(9)), 1000) fails :empty_bin(_)
+  expect Blend(table, bin(1000, wheat(9)), bin(0, wheat(9)), 1000) fails :empty_bin(_)
+}
