@@ -1,7 +1,8 @@
 // Asks the old estimator about a buyer's table, and judges its answers.
+import ./blends { Blend }
 import ./grades { Grade, Limit, Offer, Price, Table, price_of }
-import ./old_estimator { OldEstimator, Rung, Sample }
-import ./readings { Readings, Rounded }
+import ./old_estimator { Mixes, OldEstimator, Rung, Sample }
+import ./readings { Kg, Readings, Rounded }
 
 // The old estimator takes the dearest grade for the strictest. Returns positions in the table.
 fn ladder_order(table: Table) -> List<Size> {
@@ -36,6 +37,25 @@ fn promise_of(table: Table, rung: Size?) -> Offer? {
 
 pub fn promise_for_load(table: Table, load: Readings) -> Offer? {
   promise_of(table, OldEstimator.grade_load(ladder(table), to_sample(load)))
+}
+
+// What's promised for the mixes that take from `least` to `most` kilograms from the first bin.
+pub data PromisedRun { least: Kg, most: Kg, promise: Offer? } where least <= most
+
+pub fn promises_for_blend(blend: Blend) -> List<PromisedRun> {
+  mixes = Mixes {
+    first: to_sample(blend.first.readings),
+    second: to_sample(blend.second.readings),
+    kg: blend.kg,
+    least: blend.least(),
+    most: blend.most(),
+  }
+
+  OldEstimator.grade_mixes(ladder(blend.table), mixes).map(run => PromisedRun {
+    least: run.least,
+    most: run.most,
+    promise: promise_of(blend.table, run.rung),
+  })
 }
 
 // Why the buyer pays less than the old estimator promised.

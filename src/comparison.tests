@@ -1,4 +1,4 @@
-import ./samples { feed, hard, noodle, sample_table, table_of, wheat }
+import ./samples { bin, feed, hard, noodle, sample_table, table_of, wheat }
 
 fn letdown_for(load: Readings) -> Letdown? {
   table = sample_table()
@@ -42,4 +42,12 @@ test "a promise for wheat that the buyer rejects is a letdown" {
   table = table_of([Grade { name: "Soft", price: 300, max_protein: 10 }])
   expect letdown(table, table.rounding.round_load(wheat(11)), promise_for_load(table, wheat(11)))
     == :misses(:protein_ceiling)
+}
+
+test "a blend's promises cover just the mixes that the bins allow" {
+  blend = Blend(sample_table(), bin(900, wheat(14)), bin(800, wheat(12)), 1000)
+  expect promises_for_blend(blend) == [
+    PromisedRun { least: 200, most: 472, promise: Offer { grade: noodle, price: 330 } },
+    PromisedRun { least: 473, most: 900, promise: Offer { grade: hard, price: 340 } },
+  ]
 }

@@ -32,3 +32,12 @@ test "it rounds twice, so 11.445 passes for 11.5 and 5.045 for 5.1" {
 test "it takes moisture that passes the top rung to pass the next" {
   expect rung_for(120_000, 130_000, 50_000) == 1
 }
+
+test "a blend's average is rounded twice too" {
+  first = Sample { protein: 140_000, moisture: 120_000, undersized: 0 }
+  second = Sample { protein: 120_000, moisture: 120_000, undersized: 0 }
+
+  // 473 kg gives 12.946%, and it takes 475 kg to reach 12.95%.
+  expect OldEstimator.grade_mixes(ladder, Mixes { first, second, kg: 1000, least: 1, most: 999 })
+    == [Run { least: 1, most: 472, rung: 1 }, Run { least: 473, most: 999, rung: 0 }]
+}
