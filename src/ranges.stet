@@ -1,0 +1,106 @@
+// Divides a blend's mixes into ranges that the buyer and the old estimator each treat alike.
+import ./blends { Blend, is_better_grade }
+import ./comparison { Letdown, PromisedRun }
+import ./grades { Offer, Price, price_of }
+import ./readings { Kg }
+
+// What the mixes in a range have in common.
+pub data Outcome {
+  grade: Size?,
+  upgrades_first: Bool,
+  upgrades_second: Bool,
+  promise: Offer?,
+  letdown: Letdown?,
+}
+
+// The mixes that take from `least` to `most` kilograms from the first bin.
+pub data MixRange {
+  least: Kg,
+  most: Kg,
+  outcome: Outcome,
+  lowest_price: Price,
+  highest_price: Price,
+}
+
+pub fn compare(blend: Blend) -> List<MixRange> {
+  comparison.promises_for_blend(blend).flat_map(run => {
+    if not (blend.can_take(run.least) and blend.can_take(run.most)) {
+      panic("the old estimator answers about the mixes that it was given")
+    }
+
+    split_run(blend, run)
+  })
+}
+
+// Says that what a range tells the farmer is true of one mix.
+spec fn MixRange.describes(self, blend: Blend, first_kg: Int, promise: Offer?) -> Bool {
+  offer = blend.offer_at(first_kg)
+  @outcome.grade == offer?.grade
+    and @lowest_price <= price_of(offer) <= @highest_price
+    and @outcome.upgrades_first == is_better_grade(offer, blend.first_offer)
+    and @outcome.upgrades_second == is_better_grade(offer, blend.second_offer)
+    and @outcome.promise == promise
+    and (@outcome.letdown is not none) == (price_of(offer) < price_of(promise))
+}
+
+spec fn MixRange.is_true(self, blend: Blend, promise: Offer?) -> Bool {
+  @least <= @most <= blend.kg
+    and every first_kg in @least..@most + 1 { @describes(blend, first_kg, promise) }
+}
+
+fn split_run(blend: Blend, run: PromisedRun) -> List<MixRange> {
+  require run.most <= blend.kg
+
+  // The ranges cover the run in order, with no gap and no overlap.
+  claim result.size > 0
+    and result[0].least == run.least
+    and result[result.size - 1].most == run.most
+  claim every at in 1..result.size { result[at].least == result[at - 1].most + 1 }
+
+  // Each is right about every kilogram in it, and warns exactly where the buyer pays less.
+  claim every range in result { range.is_true(blend, run.promise) }
+
+  var ranges = List<MixRange>(), open = single_mix(blend, run.least, run.promise)
+  for first_kg in run.least + 1..run.most + 1 {
+    invariant open.most == first_kg - 1 and open.is_true(blend, run.promise)
+    invariant every range in ranges { range.is_true(blend, run.promise) }
+    invariant every at in 1..ranges.size { ranges[at].least == ranges[at - 1].most + 1 }
+    invariant if ranges.is_empty() {
+      open.least == run.least
+    } else {
+      ranges[0].least == run.least and open.least == ranges[ranges.size - 1].most + 1
+    }
+
+    next = single_mix(blend, first_kg, run.promise)
+    if next.outcome == open.outcome {
+      open.most = first_kg
+      open.lowest_price = min(open.lowest_price, next.lowest_price)
+      open.highest_price = max(open.highest_price, next.highest_price)
+    } else {
+      ranges.push(open)
+      open = next
+    }
+  }
+
+  ranges.push(open)
+  ranges
+}
+
+fn single_mix(blend: Blend, first_kg: Kg, promise: Offer?) -> MixRange {
+  require first_kg <= blend.kg
+  claim result.least == first_kg and result.most == first_kg
+  claim result.describes(blend, first_kg, promise)
+
+  readings = blend.readings_at(first_kg)
+  offer = blend.table.best_offer(readings)
+  outcome = Outcome {
+    grade: offer?.grade,
+    upgrades_first: is_better_grade(offer, blend.first_offer),
+    upgrades_second: is_better_grade(offer, blend.second_offer),
+    promise,
+    letdown: comparison.letdown(blend.table, readings, promise),
+  }
+
+  price = price_of(offer)
+  MixRange { least: first_kg, most: first_kg, outcome, lowest_price: price, highest_price: price }
+}
