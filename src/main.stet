@@ -1,9 +1,11 @@
 // wheat loads TABLE LOADS
+// wheat blend TABLE BINS FIRST SECOND --kg KG
 //
 // Reads the files, and prints the report that the command asks for.
 import cli
 import io
 import system
+import ./blends { Blend, LoadKg }
 import ./grades { Table }
 import ./lots { Lot }
 import ./report
@@ -11,8 +13,15 @@ import ./report
 // Grades and prices wheat from a buyer's table, and shows where the old estimator would disappoint.
 type Command =
   | loads(table: cli.File, loads: cli.File)  // grade each load
+  // try every way of filling a load from two bins
+  | blend(table: cli.File, bins: cli.File, first: Text, second: Text, BlendOptions)
+
+data BlendOptions {
+  kg: LoadKg,  // the weight of the load to fill
+}
 
 Command is cli.Cli
+BlendOptions is cli.Cli { kg as "--kg KG" }
 
 type BadInput { message: Text }
 
@@ -30,9 +39,35 @@ fn read_lots(file: cli.File) -> List<Lot> {
   lots.parse(text) catch e { fail BadInput { message: "{file.text()}: {e}" } }
 }
 
+fn find_bin(bins: [Lot], name: Str) -> Lot {
+  match bins.filter(bin => bin.name == name) {
+    [bin] => bin
+    [] => fail BadInput { message: "no bin is named {name}" }
+    else => fail BadInput { message: "more than one bin is named {name}" }
+  }
+}
+
+fn choose_blend(table: Table, bins: [Lot], first: Str, second: Str, kg: LoadKg) -> Blend {
+  // Otherwise that bin's wheat would be counted twice.
+  if first == second {
+    fail BadInput { message: "a blend needs two different bins" }
+  }
+
+  Blend(table, find_bin(bins, first), find_bin(bins, second), kg) catch blends.Refusal(refusal) {
+    message = match refusal {
+      :empty_bin(name) => "the bin {name} is empty"
+      :not_enough_wheat(held) => "the two bins hold only {held.with_commas()} kg"
+    }
+
+    fail BadInput { message }
+  }
+}
+
 fn run(command: Command) -> Text {
   match command {
-    :loads(table, loads) => report.loads(read_table(table), read_lots(loads))
+    :loads(table, loads) => report.for_loads(read_table(table), read_lots(loads))
+    :blend(table, bins, first, second, options) =>
+      report.for_blend(choose_blend(read_table(table), read_lots(bins), first, second, options.kg))
   }
 }
 

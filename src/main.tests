@@ -54,3 +54,49 @@ test "a bad file is named, and nothing is printed" with scenarios {
     expect run_command("loads buyer.json").exit_code == 2
   })
 }
+
+const blend_report: [u8] = embed "../test/blend.out"
+
+fn run_blend(arguments: Str) -> CommandResult {
+  run_command("blend buyer.json farm.csv {arguments}")
+}
+
+test "the example's blend has its ranges and a suggestion" with scenarios {
+  with_examples(() => {
+    expect run_blend("north south --kg 25000")
+      == CommandResult { stdout: blend_report.utf8_lossy() }
+  })
+}
+
+test "a range shows its span of prices, and a suggestion its nearest limit" with scenarios {
+  with_examples(() => {
+    lines =
+      run_blend("gully north --kg 20000").stdout.lines().map(line => line.words().list().join(" "))
+    expect lines.has(
+      "6,072 to 7,812 13,928 to 12,188 Hard 336.80 to 339.40 gully Hard 340.00 deductions"
+    )
+    expect lines.has("Suggested blend: 7,812 kg of gully and 12,188 kg of north.")
+    expect lines.last() == "Careful: with 1 kg more of gully in the load, it's Standard."
+  })
+}
+
+test "a load that empties both bins has one mix, which needn't be worth making" with scenarios {
+  with_examples(() => {
+    expect run_blend("north ridge --kg 40000").stdout.ends_with(
+      "0 of 1 mix.\n\nNo mix both reaches a better grade and earns more than its wheat would unblended.\n"
+    )
+  })
+}
+
+test "a blend that can't be made is refused" with scenarios {
+  with_examples(() => {
+    expect run_blend("north south --kg 58001") == refused("the two bins hold only 58,000 kg")
+    expect run_blend("north north --kg 20000") == refused("a blend needs two different bins")
+    expect run_blend("north west --kg 100") == refused("no bin is named west")
+    expect run_blend("north south --kg {each("1", "2.5", "100000001")}").exit_code == 2
+
+    write_file("farm.csv", farm.utf8_lossy() + "north,5,11,11,3\nswept,0,11,11,3\n")
+    expect run_blend("north south --kg 100") == refused("more than one bin is named north")
+    expect run_blend("south swept --kg 100") == refused("the bin swept is empty")
+  })
+}

@@ -1,11 +1,13 @@
 // Words the results for the farmer.
 import unicode { Align }
+import ./blends { Blend }
 import ./comparison { Letdown }
 import ./grades { Grade, Limit, Money, Offer, Table, payment, price_of }
 import ./lots { Lot }
+import ./ranges { MixRange }
 import ./readings { FourPlaces, Measure, Percent, Rounded, Roundings }
 
-pub fn loads(table: Table, lots: [Lot]) -> Text {
+pub fn for_loads(table: Table, lots: [Lot]) -> Text {
   var rows = List<List<Text>>(), letdowns = 0
   for lot in lots {
     readings = table.rounding.round_load(lot.readings)
@@ -14,41 +16,135 @@ pub fn loads(table: Table, lots: [Lot]) -> Text {
     letdown = comparison.letdown(table, readings, promise)
     if letdown is not none { letdowns += 1 }
 
-    var row: List<Text> = [lot.name, lot.kg.with_commas()]
-    row.append(Measure.all.map(measure => reading_text(table.rounding, readings, measure)))
-    row.append([
-      grade_name(table, offer?.grade),
-      money(price_of(offer)),
-      money(payment(price_of(offer), lot.kg)),
-      grade_name(table, promise?.grade),
-      money(price_of(promise)),
-      letdown_text(table, promise, letdown),
-    ])
-    rows.push(row)
+    paid = money(payment(price_of(offer), lot.kg))
+    rows.push(lot_cells(table, lot) + [paid] + promise_cells(table, promise, letdown))
   }
 
-  count = lots.size.with_noun("load", "loads")
-  format_table(load_columns, rows) + "\nThe old estimate disappoints on {letdowns} of {count}.\n"
+  columns = lot_columns("Load") + [("Payment", :right)] + promise_columns
+  format_table(columns, rows) + tally(letdowns, lots.size.with_noun("load", "loads"))
 }
 
-type Column = (Str, Align)
+pub fn for_blend(blend: Blend) -> Text {
+  bins = format_table(lot_columns("Bin"), [
+    lot_cells(blend.table, blend.first),
+    lot_cells(blend.table, blend.second),
+  ])
 
-const load_columns: [Column] = [
-  ("Load", :left),
-  ("kg", :right),
-  ("Protein", :right),
-  ("Moisture", :right),
-  ("Undersized", :right),
-  ("Grade", :left),
-  ("Price", :right),
-  ("Payment", :right),
+  "{bins}\n{ranges_text(blend)}\n{suggestion_text(blend)}"
+}
+
+fn ranges_text(blend: Blend) -> Text {
+  mix_ranges = ranges.compare(blend)
+  columns: List<Column> = [
+    ("kg of {blend.first.name}", :right),
+    ("kg of {blend.second.name}", :right),
+    ("Grade", :left),
+    ("Price", :right),
+    ("Upgrades", :left),
+  ]
+
+  var letdowns = 0
+  for range in mix_ranges {
+    if range.outcome.letdown is not none { letdowns += range.most - range.least + 1 }
+  }
+
+  mixes = blend.most() - blend.least() + 1
+  format_table(columns + promise_columns, mix_ranges.map(range => range_cells(blend, range)))
+    + tally(letdowns, mixes.with_noun("mix", "mixes"))
+}
+
+fn tally(letdowns: Int, out_of: Str) -> Text {
+  "\nThe old estimate disappoints on {letdowns.with_commas()} of {out_of.with_commas()}.\n"
+}
+
+fn range_cells(blend: Blend, range: MixRange) -> List<Text> {
+  outcome = range.outcome
+  var upgraded = List<Text>()
+  if outcome.upgrades_first { upgraded.push(blend.first.name) }
+  if outcome.upgrades_second { upgraded.push(blend.second.name) }
+
+  cells: List<Text> = [
+    span(range.least.with_commas(), range.most.with_commas()),
+    span((blend.kg - range.least).with_commas(), (blend.kg - range.most).with_commas()),
+    grade_name(blend.table, outcome.grade),
+    span(money(range.lowest_price), money(range.highest_price)),
+    upgraded.join(", "),
+  ]
+
+  cells + promise_cells(blend.table, outcome.promise, outcome.letdown)
+}
+
+fn span(from: Str, to: Str) -> Text {
+  if from == to { from } else { "{from} to {to}" }
+}
+
+fn suggestion_text(blend: Blend) -> Text {
+  mix = blend.suggest()
+    else return "No mix both reaches a better grade and earns more than its wheat would unblended.\n"
+
+  readings = blend.readings_at(mix.first_kg)
+  offer = blend.offer_at(mix.first_kg)
+  reading_texts = Measure.all.map(measure => {
+    "{reading_text(blend.table.rounding, readings, measure)} {measure.name}"
+  })
+
+  first = "{mix.first_kg.with_commas()} kg of {blend.first.name}"
+  second = "{mix.second_kg.with_commas()} kg of {blend.second.name}"
+  paid = money(payment(price_of(offer), blend.kg))
+  var text = "Suggested blend: {first} and {second}.\n"
+  text.add("It's {grade_name(blend.table, offer?.grade)}, with {reading_texts.join(", ")}.\n")
+  text.add("It earns {paid}, against {money(blend.payment_apart(mix))} unblended.\n")
+
+  // The best mix is often the last one inside a limit, which a farmer may not want to risk.
+  for (change, word) in [(-1, "less"), (1, "more")] {
+    if not blend.can_take(mix.first_kg + change) { continue }
+    grade = blend.offer_at(mix.first_kg + change)?.grade
+    if grade == offer?.grade { continue }
+    text.add("Careful: with 1 kg {word} of {blend.first.name} in the load, ")
+    text.add("it's {grade_name(blend.table, grade)}.\n")
+  }
+
+  text
+}
+
+type Column = (Text, Align)
+
+fn lot_columns(title: Str) -> List<Column> {
+  [
+    (title, :left),
+    ("kg", :right),
+    ("Protein", :right),
+    ("Moisture", :right),
+    ("Undersized", :right),
+    ("Grade", :left),
+    ("Price", :right),
+  ]
+}
+
+fn lot_cells(table: Table, lot: Lot) -> List<Text> {
+  readings = table.rounding.round_load(lot.readings)
+  offer = table.best_offer(readings)
+  var cells: List<Text> = [lot.name, lot.kg.with_commas()]
+  for measure in Measure.all { cells.push(reading_text(table.rounding, readings, measure)) }
+  cells + [grade_name(table, offer?.grade), money(price_of(offer))]
+}
+
+const promise_columns: List<Column> = [
   ("Old grade", :left),
   ("Old price", :right),
   ("Disappoints", :left),
 ]
 
+fn promise_cells(table: Table, promise: Offer?, letdown: Letdown?) -> List<Text> {
+  [
+    grade_name(table, promise?.grade),
+    money(price_of(promise)),
+    letdown_text(table, promise, letdown),
+  ]
+}
+
 fn format_table(columns: [Column], take rows: List<List<Text>>) -> Text {
-  rows.insert(0, columns.map(column => Text(column.0)))
+  rows.insert(0, columns.map(column => column.0))
   unicode.format_table(rows, columns.map(column => column.1))
 }
 
