@@ -67,6 +67,6 @@ pub fn letdown(table: Table, readings: Rounded, promise: Offer?) -> Letdown? {
 
   promised = try promise
   if price_of(table.best_offer(readings)) >= promised.price { return none }
-  if table.grades[promised.grade].missed_limit(readings) is some(limit) { return :misses(limit) }
+  if table.grade_at(promised.grade).missed_limit(readings) is some(limit) { return :misses(limit) }
   :deductions
 }

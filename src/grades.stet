@@ -54,6 +54,10 @@ pub fn Table.parse(text: Str) -> Table { json.decode_strict<Table>(text) }
 // `grade` is a position in the table.
 pub data Offer { grade: Size, price: Price }
 
+pub fn Table.grade_at(self, at: Size) -> read Grade {
+  @grades.get(at) else panic("an offer's grade is in the table that made it")
+}
+
 pub type Limit = protein_floor | protein_ceiling | moisture | undersized
 
 // Returns the first limit that the readings miss, or none if they meet them all.

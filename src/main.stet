@@ -2,6 +2,8 @@
 // wheat blend TABLE BINS FIRST SECOND --kg KG
 //
 // Reads the files, and prints the report that the command asks for.
+must only panic explicitly
+
 import cli
 import io
 import system

@@ -5,7 +5,7 @@ import ./comparison { Letdown }
 import ./grades { Grade, Limit, Money, Offer, Table, payment, price_of }
 import ./lots { Lot }
 import ./ranges { MixRange }
-import ./readings { FourPlaces, Measure, Percent, Rounded, Roundings }
+import ./readings { FourPlaces, Kg, Measure, Percent, Rounded, Roundings }
 
 pub fn for_loads(table: Table, lots: [Lot]) -> Text {
   var rows = List<List<Text>>(), letdowns = 0
@@ -43,9 +43,10 @@ fn ranges_text(blend: Blend) -> Text {
     ("Upgrades", :left),
   ]
 
-  var letdowns = 0
+  var letdowns: Kg = 0
   for range in mix_ranges {
-    if range.outcome.letdown is not none { letdowns += range.most - range.least + 1 }
+    if range.outcome.letdown is none { continue }
+    letdowns = Kg.of(letdowns + range.most - range.least + 1) else panic("ranges don't overlap")
   }
 
   mixes = blend.most() - blend.least() + 1
@@ -149,13 +150,13 @@ fn format_table(columns: [Column], take rows: List<List<Text>>) -> Text {
 }
 
 fn grade_name(table: Table, grade: Size?) -> Text {
-  if grade is some(at) { table.grades[at].name } else { "(rejected)" }
+  if grade is some(at) { table.grade_at(at).name } else { "(rejected)" }
 }
 
 fn letdown_text(table: Table, promise: Offer?, letdown: Letdown?) -> Text {
   (some(promised), some(reason)) = (promise, letdown) else return ""
   match reason {
-    :misses(limit) => miss_text(table.grades[promised.grade], limit)
+    :misses(limit) => miss_text(table.grade_at(promised.grade), limit)
     :deductions => "deductions"
   }
 }
