@@ -1,0 +1,40 @@
+#!/bin/sh
+# Runs the built program, $PROGRAM, on the heaviest blend that it takes and on a long list of loads.
+set -eu
+
+expect_line() {
+  grep -qxF -- "$1" out || { echo "expected '$1', but got: $(tail -n 20 out)"; exit 1; }
+}
+
+cat > buyer.json <<'JSON'
+{
+  "rounding": {
+    "protein": {"places": 1, "mode": "half_up"},
+    "moisture": {"places": 1, "mode": "half_up"},
+    "undersized": {"places": 1, "mode": "half_up"}
+  },
+  "grades": [
+    {"name": "Hard", "price": 340, "min_protein": 13},
+    {"name": "Standard", "price": 290}
+  ]
+}
+JSON
+
+# The blend has 12.945% protein at 47.25% of high, and 12.95% at 47.5%.
+cat > bins.csv <<'CSV'
+name,kg,protein,moisture,undersized
+high,100000000,14,11,3
+low,100000000,12,11,3
+CSV
+"$PROGRAM" blend buyer.json bins.csv high low --kg 100000000 > out
+expect_line 'The old estimate disappoints on 250,000 of 99,999,999 mixes.'
+expect_line 'Suggested blend: 47,500,000 kg of high and 52,500,000 kg of low.'
+expect_line 'It earns 34,000,000.00, against 31,375,000.00 unblended.'
+
+# Of the readings from 12.000% to 12.999%, the five from 12.945% to 12.949% are promised Hard.
+awk 'BEGIN {
+  print "name,kg,protein,moisture,undersized"
+  for (i = 0; i < 100000; i++) printf "load %d,25000,12.%03d,11,3\n", i, i % 1000
+}' > loads.csv
+"$PROGRAM" loads buyer.json loads.csv > out
+expect_line 'The old estimate disappoints on 500 of 100,000 loads.'
