@@ -10,6 +10,8 @@
 - **What is a better grade, if grades aren't a ladder?** Here it's another grade than the bin gets
   alone, at a higher price per tonne.
 - **Can deductions exceed the price?** Here they stop at a price of zero.
+- **What is rejected wheat worth?** Here it's nothing, since there's only one buyer. If it could be
+  sold elsewhere, the gain from blending it is overstated.
 
 ## Rules that must always hold
 1. My load gets a grade only if it meets every limit of that grade, including a protein ceiling.
@@ -21,3 +23,19 @@
    wheat unblended.
 6. I'm warned about every load and every mix for which the old estimator promises more than the
    buyer pays, and about no others.
+
+## Other rules
+- Of grades that pay the same, the first in the table wins. Of mixes that gain the same, the one
+  that takes least from the first bin is suggested.
+- A price is rounded to the cent once, after all of its adjustments, and a payment once more. Half a
+  cent goes up.
+- A blend takes at least a kilogram from each of two different bins. Its readings are averages by
+  weight, with no correction for moisture.
+- A mix that earns more without reaching a better grade isn't suggested.
+- The old estimator's ladder is the table's grades from the highest base price down.
+- A warning names the first limit of the promised grade that's missed, in the order protein,
+  moisture, undersized. If none is missed, it blames deductions.
+- A reading with more than four places is refused, since shortening it would round it twice.
+- Grades need different names. Loads may share one, but a bin whose name is shared can't be blended.
+- So that sums can't overflow, a base price is at most 1,000,000, a rate at most 10,000 a point, and
+  a grade has at most 100 bonuses and 100 deductions.

@@ -1,4 +1,91 @@
 # Wheat Grades at the Margin
 
-Grades and prices wheat from a buyer's table, and compares that with the farm's older estimator,
-which is in legacy/.
+Grades and prices wheat from a buyer's table, and checks which blends of two bins really reach a
+better grade. Beside each answer is that of the farm's older C estimator (in legacy/), which rounds
+readings twice, takes grades for a ladder, and knows no ceilings, bonuses or deductions. The last
+column says why, wherever the buyer pays less than the old estimator promised.
+
+Build it with `stet build`, which needs a C compiler. That writes tmp/main, and tmp/main.foreign,
+which has to stay beside it. Prices are per tonne.
+
+```
+$ tmp/main loads examples/buyer.json examples/farm.csv
+Load       kg  Protein  Moisture  Undersized  Grade        Price   Payment  Old grade   Old price  Disappoints
+north  18,000    14.2%     11.8%        3.1%  Hard        346.00  6,228.00  Hard           340.00
+south  40,000     8.8%     11.2%        2.4%  Feed        230.00  9,200.00  Feed           230.00
+creek  24,500    12.9%     12.1%        4.2%  Standard    290.00  7,105.00  Hard           340.00  protein under 13%
+flat   26,000    10.4%     13.1%        3.6%  Standard    290.00  7,540.00  Noodle         330.00  moisture over 12.5%
+ridge  22,000    13.1%     13.3%        4.0%  Hard        334.10  7,350.20  Hard           340.00  deductions
+gully   9,000    11.0%     14.6%        6.5%  (rejected)    0.00      0.00  (rejected)       0.00
+
+The old estimate disappoints on 3 of 6 loads.
+```
+
+`blend` tries every whole-kilogram way of filling one load from two bins. "Upgrades" names the bins
+for which a mix is a better grade. It suggests the upgrade that gains most over selling the same
+kilograms unblended. That's often right at a limit, so pick from inside its range if your scales or
+samples may be off.
+
+```
+$ tmp/main blend examples/buyer.json examples/farm.csv north south --kg 25000
+Bin        kg  Protein  Moisture  Undersized  Grade   Price
+north  18,000    14.2%     11.8%        3.1%  Hard   346.00
+south  40,000     8.8%     11.2%        2.4%  Feed   230.00
+
+     kg of north       kg of south  Grade      Price  Upgrades  Old grade  Old price  Disappoints
+        1 to 671  24,999 to 24,329  Feed      230.00            Feed          230.00
+      672 to 694  24,328 to 24,306  Feed      230.00            Standard      290.00  protein under 9%
+    695 to 2,986  24,305 to 22,014  Standard  290.00  south     Standard      290.00
+  2,987 to 3,009  22,013 to 21,991  Standard  290.00  south     Noodle        330.00  protein under 9.5%
+ 3,010 to 12,731  21,990 to 12,269  Noodle    330.00  south     Noodle        330.00
+12,732 to 18,000   12,268 to 7,000  Standard  290.00  south     Noodle        330.00  protein over 11.5%
+
+The old estimate disappoints on 5,315 of 18,000 mixes.
+
+Suggested blend: 3,010 kg of north and 21,990 kg of south.
+It's Noodle, with 9.5% protein, 11.3% moisture, 2.5% undersized.
+It earns 8,250.00, against 6,099.16 unblended.
+Careful: with 1 kg less of north in the load, it's Standard.
+```
+
+It exits with 1 for a bad file or a blend that can't be made, 2 for a wrong command line, and 3 if
+its output was lost.
+
+## The files
+**Loads and bins** are CSV with the columns name, kg, protein, moisture and undersized. Weights are
+whole kilograms, up to 100,000,000. Readings are percentages with up to four places, so give them as
+the tester did.
+
+**The buyer's table** is JSON, like [examples/buyer.json](examples/buyer.json), whose numbers are
+made up. A field that isn't listed here is refused.
+
+| Field | Meaning |
+|-|-|
+| `rounding` | For each reading, its `places` (0 to 4) and `mode` (`half_up`, `half_even`, `down` or `up`) |
+| `grades` | In any order, each with a `name`, a base `price` and any of the fields below |
+| `min_protein`, `max_protein`, `max_moisture`, `max_undersized` | Limits on the rounded readings. A reading that's on a limit meets it |
+| `bonuses`, `deductions` | Each adds or takes `per_point` for every percentage point, pro rata, that a rounded `reading` is on one `side` (`above` or `below`) of `from`. It stops counting at `to`, if that's given |
+
+## What's proved
+- Each rounded reading is the exact reading of the load or blend, rounded once in the table's mode.
+  That each number of `places` has the right step is only tested.
+- A load gets a grade only if it meets all of that grade's limits, and no grade that it meets pays
+  more. It's rejected only if it meets none. Working out a price from its bonuses and deductions,
+  and a payment from a price, is only tested.
+- A suggested blend is in whole kilograms, fills the load, and takes no more than either bin holds.
+  It upgrades a bin and earns more than its wheat would unblended. No other upgrade gains more, and
+  there's a suggestion whenever one gains anything. The test for an upgrade, and the sum that ranks
+  the gains, are only tested.
+- A load or a mix is judged to disappoint exactly when the buyer's price is below the old promise.
+- Each run of mixes with one old answer is divided into ranges with no gap or overlap. A range's
+  grade, upgrades and warning are right for every kilogram in it, and its prices are bounds.
+- No input makes the program's own Stet code overflow or index out of range.
+
+## What's only tested
+- The C estimator and the code that calls it, including that its runs cover every mix. That they
+  stay within the bins and the ladder is checked on every call.
+- Reading the files, refusing to blend a bin with itself, ties, the reason for each warning, and
+  the printed report.
+
+Whole blends are also compared with a slow model on generated tables. test/largest.sh runs the
+heaviest blend, which takes a few seconds, since the time grows with the load.
