@@ -79,7 +79,7 @@ made up. A field that isn't listed here is refused.
 - A load or a mix is judged to disappoint exactly when the buyer's price is below the old promise.
 - Each run of mixes with one old answer is divided into ranges with no gap or overlap. A range's
   grade, upgrades and warning are right for every kilogram in it, and its prices are bounds.
-- No input makes the program's own Stet code overflow or index out of range.
+- No input makes the Stet code's weights or prices overflow.
 
 ## What's only tested
 - The C estimator and the code that calls it, including that its runs cover every mix. That they

@@ -116,6 +116,7 @@ pub fn Blend.suggest(self) -> Mix? {
 
   var best: Mix? = none, best_gain: Money = 0
   for first_kg in @least()..@most() + 1 {
+    // No mix that has been tried gains more than the best one so far.
     invariant every earlier in @least()..first_kg { @gain_at(earlier) <= best_gain }
     invariant if best is some(mix) {
       @can_take(mix.first_kg)

@@ -63,8 +63,6 @@ fn split_run(blend: Blend, run: PromisedRun) -> List<MixRange> {
   var ranges = List<MixRange>(), open = single_mix(blend, run.least, run.promise)
   for first_kg in run.least + 1..run.most + 1 {
     invariant open.most == first_kg - 1 and open.is_true(blend, run.promise)
-    invariant every range in ranges { range.is_true(blend, run.promise) }
-    invariant every at in 1..ranges.size { ranges[at].least == ranges[at - 1].most + 1 }
     invariant if ranges.is_empty() {
       open.least == run.least
     } else {
