@@ -67,8 +67,8 @@ made up. A field that isn't listed here is refused.
 | `bonuses`, `deductions` | Each adds or takes `per_point` for every percentage point, pro rata, that a rounded `reading` is on one `side` (`above` or `below`) of `from`. It stops counting at `to`, if that's given |
 
 ## What's proved
-- Each rounded reading is the exact reading of the load or blend, rounded once in the table's mode.
-  That each number of `places` has the right step is only tested.
+- Each rounded reading is the exact reading of the load or blend, rounded once to the table's
+  places and in its mode. A blend never reads higher or lower than both of its bins.
 - A load gets a grade only if it meets all of that grade's limits, and no grade that it meets pays
   more. It's rejected only if it meets none. Working out a price from its bonuses and deductions,
   and a payment from a price, is only tested.

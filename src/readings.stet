@@ -1,4 +1,5 @@
 // What's measured in wheat, and the one place where a measurement is rounded.
+part proofs/readings
 
 pub type FourPlaces = Decimal(4)
 
@@ -63,24 +64,15 @@ pub fn Mix.kg(self) -> Kg { @first_kg + @second_kg }
 
 // Divided by the mix's weight, this is the blend's exact reading in parts per million.
 fn Mix.weighted_total(self, first: Percent, second: Percent) -> Int {
-  claim result == first.units * @first_kg + second.units * @second_kg
   claim 0 <= result <= 1_000_000 * @kg()
 
   first.units * @first_kg + second.units * @second_kg
 }
 
 pub fn Roundings.round_blend(self, first: Readings, second: Readings, mix: Mix) -> Rounded {
-  claim @protein.gives(result.protein, mix.weighted_total(first.protein, second.protein), mix.kg())
-  claim @moisture.gives(
-    result.moisture,
-    mix.weighted_total(first.moisture, second.moisture),
-    mix.kg(),
-  )
-  claim @undersized.gives(
-    result.undersized,
-    mix.weighted_total(first.undersized, second.undersized),
-    mix.kg(),
-  )
+  claim @protein.gives_average(result.protein, first.protein, second.protein, mix)
+  claim @moisture.gives_average(result.moisture, first.moisture, second.moisture, mix)
+  claim @undersized.gives_average(result.undersized, first.undersized, second.undersized, mix)
 
   kg = mix.kg()
   Rounded {
@@ -101,7 +93,7 @@ table step_size(places: Places) -> Int {
 
 // Says that `rounded` is the exact fraction `total / kg`, in parts per million, rounded this way.
 spec fn Rounding.gives(self, rounded: Percent, total: Int, kg: Int) -> Bool {
-  step = step_size(@places)
+  step = pow10(4 - @places)
   error = rounded.units * kg - total
   gap = step * kg
   is_even = rounded.units % (2 * step) == 0
@@ -111,6 +103,18 @@ spec fn Rounding.gives(self, rounded: Percent, total: Int, kg: Int) -> Bool {
     :half_up => -gap < 2 * error <= gap
     :half_even => -gap < 2 * error < gap or (is_even and -gap <= 2 * error <= gap)
   }
+}
+
+// Says that `rounded` is the average of two readings by weight, rounded this way.
+spec fn Rounding.gives_average(
+  self,
+  rounded: Percent,
+  first: Percent,
+  second: Percent,
+  mix: Mix,
+) -> Bool {
+  total = first.units * mix.first_kg + second.units * mix.second_kg
+  @gives(rounded, total, mix.first_kg + mix.second_kg)
 }
 
 // Takes a fraction, so that a blend's average isn't rounded on its way here.
@@ -130,4 +134,24 @@ fn Rounding.round(self, total: Int, kg: Kg) -> Percent {
   }
 
   FourPlaces.units(if goes_up { (steps + 1) * step } else { steps * step })
+}
+
+// A blend never reads higher or lower than both of its parts. So mixing can't spoil a reading that
+// both bins pass, or mend one that's too high in both or too low in both.
+pub proof fn blend_is_between_its_parts(
+  roundings: Roundings,
+  first: Readings,
+  second: Readings,
+  mix: Mix,
+) {
+  claim every measure: Measure {
+    first_alone = roundings.round_load(first).get(measure)
+    second_alone = roundings.round_load(second).get(measure)
+    blended = roundings.round_blend(first, second, mix).get(measure)
+    min(first_alone, second_alone) <= blended <= max(first_alone, second_alone)
+  }
+
+  average_is_between(roundings.protein, first.protein, second.protein, mix)
+  average_is_between(roundings.moisture, first.moisture, second.moisture, mix)
+  average_is_between(roundings.undersized, first.undersized, second.undersized, mix)
 }
