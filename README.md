@@ -70,8 +70,10 @@ made up. A field that isn't listed here is refused.
 - Each rounded reading is the exact reading of the load or blend, rounded once to the table's
   places and in its mode. A blend never reads higher or lower than both of its bins.
 - A load gets a grade only if it meets all of that grade's limits, and no grade that it meets pays
-  more. It's rejected only if it meets none. Working out a price from its bonuses and deductions,
-  and a payment from a price, is only tested.
+  more. It's rejected only if it meets none, and then earns nothing.
+- A price is the base price plus the bonuses and less the deductions, to the nearest cent and never
+  below zero. It's under the base price only if a deduction applies, and over it only if a bonus does.
+- A payment is the price times the weight, to the nearest cent. A higher price never pays less.
 - A suggested blend is in whole kilograms, fills the load, and takes no more than either bin holds.
   It upgrades a bin and earns more than its wheat would unblended. No other upgrade gains more, and
   there's a suggestion whenever one gains anything. The test for an upgrade, and the sum that ranks

@@ -82,7 +82,38 @@ const parts_per_cent = 10_000
 
 type Parts = Int where 0 <= it <= 1_000_000_000_000
 
+// The rule for a price, as README.md gives it. It shares nothing with the code that it judges.
+spec fn Grade.exact_price(self, readings: Rounded) -> Int {
+  @price.units * 10_000
+    + @bonuses.sum(bonus => bonus.exact_amount(readings))
+    - @deductions.sum(deduction => deduction.exact_amount(readings))
+}
+
+spec fn Adjustment.exact_amount(self, readings: Rounded) -> Int {
+  if not @applies_to(readings) { return 0 }
+  distance = (@reading_in(readings).units - @from.units).abs()
+  counted = if @to is some(end) { min(distance, (end.units - @from.units).abs()) } else { distance }
+  counted * @per_point.units
+}
+
+pub spec fn Adjustment.applies_to(self, readings: Rounded) -> Bool {
+  match @side {
+    :above => @reading_in(readings) > @from
+    :below => @reading_in(readings) < @from
+  }
+}
+
+spec fn Adjustment.reading_in(self, readings: Rounded) -> Percent {
+  match @reading {
+    :protein => readings.protein
+    :moisture => readings.moisture
+    :undersized => readings.undersized
+  }
+}
+
 fn Adjustment.amount(self, readings: Rounded) -> Parts {
+  claim result == @exact_amount(readings)
+
   value = readings.get(@reading)
   distance = match @side {
     :above => min(value, @to else 100).units - @from.units
@@ -94,8 +125,12 @@ fn Adjustment.amount(self, readings: Rounded) -> Parts {
 
 // Adds everything up exactly, and then rounds to the nearest cent.
 pub fn Grade.price_for(self, readings: Rounded) -> Price {
-  claim if @deductions.is_empty() { result >= @price }
-  claim if @bonuses.is_empty() { result <= @price }
+  // It's the nearest cent to the exact price, or to zero if that's negative. Half a cent goes up.
+  claim -5000 < result.units * 10_000 - max(@exact_price(readings), 0) <= 5000
+
+  // Wheat is never docked for a fault that it doesn't have, or paid a bonus that it hasn't earned.
+  claim if not @deductions.any(deduction => deduction.applies_to(readings)) { result >= @price }
+  claim if not @bonuses.any(bonus => bonus.applies_to(readings)) { result <= @price }
 
   bonuses = @bonuses.sum(bonus => bonus.amount(readings))
   deductions = @deductions.sum(deduction => deduction.amount(readings))
@@ -140,7 +175,22 @@ pub fn Table.offer_for_load(self, load: Readings) -> Offer? {
 }
 
 // Rejected wheat earns nothing.
-pub fn price_of(offer: Offer?) -> Price { offer?.price else 0 }
+pub fn price_of(offer: Offer?) -> Price {
+  claim if offer is some(accepted) { result == accepted.price } else { result == 0 }
+
+  offer?.price else 0
+}
 
 // Returns the payment for a weight of wheat, to the nearest cent.
-pub fn payment(price: Price, kg: Kg) -> Money { (price * kg).div(1000, :half_up) }
+pub fn payment(price: Price, kg: Kg) -> Money {
+  // A tonne is 1,000 kg, so this is the error in thousandths of a cent. Half a cent goes up.
+  claim -500 < result.units * 1000 - price.units * kg <= 500
+
+  (price * kg).div(1000, :half_up)
+}
+
+// The best price is also the best payment, and delivering more never earns less.
+pub proof fn more_never_pays_less(price: Price, kg: Kg, higher_price: Price, more_kg: Kg) {
+  require price <= higher_price, kg <= more_kg
+  claim 0 <= payment(price, kg) <= payment(higher_price, more_kg)
+}
