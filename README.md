@@ -70,14 +70,14 @@ made up. A field that isn't listed here is refused.
 - Each rounded reading is the exact reading of the load or blend, rounded once to the table's
   places and in its mode. A blend never reads higher or lower than both of its bins.
 - A load gets a grade only if it meets all of that grade's limits, and no grade that it meets pays
-  more. It's rejected only if it meets none, and then earns nothing.
+  more. A tie goes to the first. It's rejected only if it meets none, and then earns nothing.
 - A price is the base price plus the bonuses and less the deductions, to the nearest cent and never
   below zero. It's under the base price only if a deduction applies, and over it only if a bonus does.
 - A payment is the price times the weight, to the nearest cent. A higher price never pays less.
 - A suggested blend is in whole kilograms, fills the load, and takes no more than either bin holds.
-  It upgrades a bin and earns more than its wheat would unblended. No other upgrade gains more, and
-  there's a suggestion whenever one gains anything. The test for an upgrade, and the sum that ranks
-  the gains, are only tested.
+  For at least one bin it's another grade at a higher price, and it earns more than its wheat would
+  unblended. No other upgrade gains more, or as much with less of the first bin, and there's a
+  suggestion whenever one gains anything.
 - A load or a mix is judged to disappoint exactly when the buyer's price is below the old promise.
 - Each run of mixes with one old answer is divided into ranges with no gap or overlap. A range's
   grade, upgrades and warning are right for every kilogram in it, and its prices are bounds.
@@ -86,7 +86,7 @@ made up. A field that isn't listed here is refused.
 ## What's only tested
 - The C estimator and the code that calls it, including that its runs cover every mix. That they
   stay within the bins and the ladder is checked on every call.
-- Reading the files, refusing to blend a bin with itself, ties, the reason for each warning, and
+- Reading the files, refusing to blend a bin with itself, the reason for each warning, and
   the printed report.
 
 Whole blends are also compared with a slow model on generated tables. test/largest.sh runs the

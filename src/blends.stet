@@ -18,8 +18,8 @@ pub type Blend {
   pub readonly second_offer: Offer?,
 }
   claim @first.kg > 0 and @second.kg > 0 and @first.kg + @second.kg >= @kg
-  claim @first_offer == @table.offer_for_load(@first.readings)
-  claim @second_offer == @table.offer_for_load(@second.readings)
+  claim @first_offer == @table.best_offer(@table.rounding.round_load(@first.readings))
+  claim @second_offer == @table.best_offer(@table.rounding.round_load(@second.readings))
 
 pub type Refusal = empty_bin(Text) | not_enough_wheat(Int)
 
@@ -41,8 +41,40 @@ pub fn Blend.new(table: Table, first: Lot, second: Lot, kg: LoadKg) -> Blend {
 pub fn Blend.least(self) -> Kg { max(1, @kg - @second.kg) }
 pub fn Blend.most(self) -> Kg { min(@first.kg, @kg - 1) }
 
+// The claims use these four terms. They share no helper with the code below, and rest only on
+// functions that have claims of their own.
+pub spec fn Blend.is_possible(self, first_kg: Int) -> Bool {
+  1 <= first_kg <= @first.kg and 1 <= @kg - first_kg <= @second.kg
+}
+
+pub spec fn Blend.true_readings(self, first_kg: Int) -> Rounded {
+  require 0 <= first_kg <= @kg
+
+  mix = Mix { first_kg, second_kg: @kg - first_kg }
+  @table.rounding.round_blend(@first.readings, @second.readings, mix)
+}
+
+pub spec fn is_upgrade(blended: Offer?, alone: Offer?) -> Bool {
+  match (blended, alone) {
+    (none, _) => false
+    (some(after), none) => after.price > 0
+    (some(after), some(before)) => after.grade != before.grade and after.price > before.price
+  }
+}
+
+// In cents. It's none if the mix is a better grade for neither bin.
+spec fn Blend.true_gain(self, first_kg: Int) -> Int? {
+  require 0 <= first_kg <= @kg
+
+  offer = @table.best_offer(@true_readings(first_kg))
+  if not (is_upgrade(offer, @first_offer) or is_upgrade(offer, @second_offer)) { return none }
+  payment(price_of(offer), @kg).units
+    - payment(price_of(@first_offer), first_kg).units
+    - payment(price_of(@second_offer), @kg - first_kg).units
+}
+
 pub fn Blend.can_take(self, first_kg: Int) -> Bool {
-  claim result == (1 <= first_kg <= @first.kg and 1 <= @kg - first_kg <= @second.kg)
+  claim result == @is_possible(first_kg)
 
   @least() <= first_kg <= @most()
 }
@@ -55,18 +87,22 @@ pub fn Blend.mix(self, first_kg: Int) -> Mix {
 
 pub fn Blend.readings_at(self, first_kg: Int) -> Rounded {
   require 0 <= first_kg <= @kg
+  claim result == @true_readings(first_kg)
 
   @table.rounding.round_blend(@first.readings, @second.readings, @mix(first_kg))
 }
 
 pub fn Blend.offer_at(self, first_kg: Int) -> Offer? {
   require 0 <= first_kg <= @kg
+  claim result == @table.best_offer(@true_readings(first_kg))
 
   @table.best_offer(@readings_at(first_kg))
 }
 
 // Grades have no order, so a better one is another grade at a higher price.
 pub fn is_better_grade(blended: Offer?, alone: Offer?) -> Bool {
+  claim result == is_upgrade(blended, alone)
+
   blended?.grade != alone?.grade and price_of(blended) > price_of(alone)
 }
 
@@ -82,6 +118,7 @@ pub fn Blend.payment_apart(self, mix: Mix) -> Money {
 // Returns what a mix earns beyond selling its wheat apart, or 0 if it reaches no better grade.
 fn Blend.gain_at(self, first_kg: Int) -> Money {
   require 0 <= first_kg <= @kg
+  claim result.units == (@true_gain(first_kg) else 0)
 
   offer = @offer_at(first_kg)
   if not @upgrades_a_bin(offer) { return 0 }
@@ -91,27 +128,32 @@ fn Blend.gain_at(self, first_kg: Int) -> Money {
 // Returns the mix that gains most by reaching a better grade, or none if no such mix gains
 // anything. Of equal mixes, it's the one that takes least from the first bin.
 pub fn Blend.suggest(self) -> Mix? {
-  // It fills the load, and takes no more than either bin holds.
+  // It fills the load, and takes something from each bin but no more than either holds.
   claim if result is some(mix) {
     mix.first_kg + mix.second_kg == @kg
-      and mix.first_kg <= @first.kg
-      and mix.second_kg <= @second.kg
+      and 1 <= mix.first_kg <= @first.kg
+      and 1 <= mix.second_kg <= @second.kg
   }
 
   // It really reaches a better grade, and the farm is paid more than without blending.
   claim if result is some(mix) {
     blended = @table.best_offer(@table.rounding.round_blend(@first.readings, @second.readings, mix))
-    first_alone = @table.offer_for_load(@first.readings)
-    second_alone = @table.offer_for_load(@second.readings)
-    (is_better_grade(blended, first_alone) or is_better_grade(blended, second_alone))
+    first_alone = @table.best_offer(@table.rounding.round_load(@first.readings))
+    second_alone = @table.best_offer(@table.rounding.round_load(@second.readings))
+    (is_upgrade(blended, first_alone) or is_upgrade(blended, second_alone))
       and payment(price_of(blended), @kg)
         > payment(price_of(first_alone), mix.first_kg)
           + payment(price_of(second_alone), mix.second_kg)
   }
 
-  // No mix that would gain more is overlooked.
-  claim every first_kg in @least()..=@most() {
-    @gain_at(first_kg) <= if result is some(mix) { @gain_at(mix.first_kg) } else { 0 }
+  // If an upgrade gains anything, there's a suggestion. It gains more, or else it gains the same
+  // and takes no more from the first bin.
+  claim every first_kg in 0..=@kg {
+    if @is_possible(first_kg) and @true_gain(first_kg) is some(gain) and gain > 0 {
+      result is some(mix)
+        and @true_gain(mix.first_kg) is some(suggested)
+        and (suggested > gain or (suggested == gain and mix.first_kg <= first_kg))
+    }
   }
 
   var best: Mix? = none, best_gain: Money = 0
@@ -123,6 +165,8 @@ pub fn Blend.suggest(self) -> Mix? {
         and mix.kg() == @kg
         and best_gain == @gain_at(mix.first_kg)
         and best_gain > 0
+        and mix.first_kg < first_kg
+        and every earlier in @least()..mix.first_kg { @gain_at(earlier) < best_gain }
     } else {
       best_gain == 0
     }

@@ -160,6 +160,13 @@ pub fn Table.best_offer(self, readings: Rounded) -> Offer? {
     }
   }
 
+  // Every earlier grade that it meets pays less, so a tie goes to the first.
+  claim if result is some(offer) {
+    every at, grade in @grades {
+      if at < offer.grade and grade.is_met_by(readings) { grade.price_for(readings) < offer.price }
+    }
+  }
+
   var best: Offer? = none
   for at, grade in @grades {
     if grade.missed_limit(readings) is not none { continue }
