@@ -79,13 +79,18 @@ made up. A field that isn't listed here is refused.
   unblended. No other upgrade gains more, or as much with less of the first bin, and there's a
   suggestion whenever one gains anything.
 - A load or a mix is judged to disappoint exactly when the buyer's price is below the old promise.
-- Each run of mixes with one old answer is divided into ranges with no gap or overlap. A range's
-  grade, upgrades and warning are right for every kilogram in it, and its prices are bounds.
+- A range's grade, upgrades and warning are right for every kilogram in it, and its prices are
+  bounds.
 - No input makes the Stet code's weights or prices overflow.
 
+## What's checked on every call
+The C code has to answer once about each mix, in order, and stay on its ladder. Otherwise the
+program stops with code 101 and prints no report. Given that check, it's proved that each mix the
+bins allow is in exactly one range, that no other is in any, and that a range has the old answer
+for its own mixes.
+
 ## What's only tested
-- The C estimator and the code that calls it, including that its runs cover every mix. That they
-  stay within the bins and the ladder is checked on every call.
+- The C estimator and the code that calls it.
 - Reading the files, refusing to blend a bin with itself, the reason for each warning, and
   the printed report.
 

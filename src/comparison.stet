@@ -42,7 +42,19 @@ pub fn promise_for_load(table: Table, load: Readings) -> Offer? {
 // What's promised for the mixes that take from `least` to `most` kilograms from the first bin.
 pub data PromisedRun { least: Kg, most: Kg, promise: Offer? } where least <= most
 
+// Says that the runs go from the blend's first mix to its last, with no gap and no overlap.
+pub fn runs_cover(runs: [PromisedRun], blend: Blend) -> Bool {
+  runs.size > 0
+    and runs[0].least == blend.least()
+    and runs[runs.size - 1].most == blend.most()
+    and (every at in 1..runs.size { runs[at].least == runs[at - 1].most + 1 })
+    and runs.all(run => blend.can_take(run.least) and blend.can_take(run.most))
+}
+
+// Nothing is proved about the C code, so its runs are checked here on every call.
 pub fn promises_for_blend(blend: Blend) -> List<PromisedRun> {
+  claim runs_cover(result, blend)
+
   mixes = Mixes {
     first: to_sample(blend.first.readings),
     second: to_sample(blend.second.readings),
@@ -51,11 +63,17 @@ pub fn promises_for_blend(blend: Blend) -> List<PromisedRun> {
     most: blend.most(),
   }
 
-  OldEstimator.grade_mixes(ladder(blend.table), mixes).map(run => PromisedRun {
+  runs = OldEstimator.grade_mixes(ladder(blend.table), mixes).map(run => PromisedRun {
     least: run.least,
     most: run.most,
     promise: promise_of(blend.table, run.rung),
   })
+
+  if not runs_cover(runs, blend) {
+    panic("the old estimator answers once about each mix, in order")
+  }
+
+  runs
 }
 
 // Why the buyer pays less than the old estimator promised.

@@ -23,13 +23,47 @@ pub data MixRange {
 }
 
 pub fn compare(blend: Blend) -> List<MixRange> {
-  comparison.promises_for_blend(blend).flat_map(run => {
-    if not (blend.can_take(run.least) and blend.can_take(run.most)) {
-      panic("the old estimator answers about the mixes that it was given")
+  // Each mix that the bins allow is in exactly one range, and no other mix is in any.
+  claim every first_kg: Kg {
+    times_listed(result, first_kg) == Int(blend.is_possible(first_kg))
+  }
+
+  // Each range is right about every kilogram in it, and warns exactly where the buyer pays less.
+  claim every range in result { range.is_true(blend, range.outcome.promise) }
+
+  split_runs(blend, comparison.promises_for_blend(blend))
+}
+
+spec fn times_listed(ranges: [MixRange], first_kg: Int) -> Int {
+  ranges.count(range => range.least <= first_kg <= range.most)
+}
+
+fn split_runs(blend: Blend, runs: [PromisedRun]) -> List<MixRange> {
+  proved require comparison.runs_cover(runs, blend)
+  claim every first_kg: Kg {
+    times_listed(result, first_kg) == Int(blend.is_possible(first_kg))
+  }
+
+  // A range has the promise that the old estimator gave for those very mixes.
+  claim every range in result {
+    any run in runs { range.is_inside(run) and range.is_true(blend, run.promise) }
+  }
+
+  var ranges = List<MixRange>()
+  for at, run in runs {
+    invariant every first_kg: Kg {
+      is_done = at > 0 and blend.least() <= first_kg <= runs[at - 1].most
+      times_listed(ranges, first_kg) == Int(is_done)
     }
 
-    split_run(blend, run)
-  })
+    ranges.append(split_run(blend, run))
+  }
+
+  ranges
+}
+
+spec fn MixRange.is_inside(self, run: PromisedRun) -> Bool {
+  run.least <= @least and @most <= run.most
 }
 
 // Says that what a range tells the farmer is true of one mix.
@@ -57,12 +91,21 @@ fn split_run(blend: Blend, run: PromisedRun) -> List<MixRange> {
     and result[result.size - 1].most == run.most
   claim every at in 1..result.size { result[at].least == result[at - 1].most + 1 }
 
+  claim every first_kg: Kg {
+    times_listed(result, first_kg) == Int(run.least <= first_kg <= run.most)
+  }
+
   // Each is right about every kilogram in it, and warns exactly where the buyer pays less.
-  claim every range in result { range.is_true(blend, run.promise) }
+  claim every range in result { range.is_inside(run) and range.is_true(blend, run.promise) }
 
   var ranges = List<MixRange>(), open = single_mix(blend, run.least, run.promise)
   for first_kg in run.least + 1..run.most + 1 {
     invariant open.most == first_kg - 1 and open.is_true(blend, run.promise)
+    invariant run.least <= open.least
+    invariant every kg: Kg {
+      times_listed(ranges, kg) == Int(run.least <= kg < open.least)
+    }
+
     invariant if ranges.is_empty() {
       open.least == run.least
     } else {

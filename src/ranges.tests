@@ -1,3 +1,6 @@
+import sim
+import tasks
+import ./old_estimator { OldEstimator, Run }
 import ./readings { Readings }
 import ./samples { bin, feed, hard, noodle, sample_table, standard, wheat }
 
@@ -38,4 +41,46 @@ test "a range says which bins it upgrades" {
   expect upgrades.first() == (feed, false, false)
   expect upgrades.has((noodle, true, true))
   expect upgrades.last() == (standard, false, true)
+}
+
+// Stands in for C code that has gone wrong.
+type FixedRuns { spans: List<(Kg, Kg)> }
+
+FixedRuns is OldEstimator {
+  fn grade_load(self, _ladder: [old_estimator.Rung], _sample: old_estimator.Sample) -> Size? {
+    none
+  }
+
+  fn grade_mixes(self, _ladder: [old_estimator.Rung], _mixes: old_estimator.Mixes) -> List<Run> {
+    @spans.map(((least, most)) => Run { least, most, rung: none })
+  }
+}
+
+// The mixes of this blend take from 2 to 8 kg from the first bin.
+fn is_stopped_by(spans: List<(Kg, Kg)>) -> Bool {
+  blend = Blend(sample_table(), bin(8, wheat(14)), bin(8, wheat(13)), 10) catch _ {
+    panic("they fill it")
+  }
+
+  _ = tasks.isolated(() => {
+    with OldEstimator = FixedRuns { spans } { compare(blend) }
+  }) catch _ {
+    return true
+  }
+
+  false
+}
+
+test "no ranges come from runs that don't have each mix once, in order" {
+  sim.allow_panics(8)
+  expect not is_stopped_by([(2, 8)])
+  expect not is_stopped_by([(2, 2), (3, 7), (8, 8)])
+  expect is_stopped_by([])
+  expect is_stopped_by([(3, 8)])                          // It starts late.
+  expect is_stopped_by([(1, 8)])                          // It starts early.
+  expect is_stopped_by([(2, 7)])                          // It stops early.
+  expect is_stopped_by([(2, 9)])                          // It stops late.
+  expect is_stopped_by([(2, 4), (6, 8)])                  // It skips a mix.
+  expect is_stopped_by([(2, 4), (5, 6), (6, 8)])          // It repeats a mix.
+  expect is_stopped_by([(2, 3), (6, 7), (4, 5), (8, 8)])  // It's out of order.
 }
