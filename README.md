@@ -79,8 +79,9 @@ made up. A field that isn't listed here is refused.
   unblended. No other upgrade gains more, or as much with less of the first bin, and there's a
   suggestion whenever one gains anything.
 - A load or a mix is judged to disappoint exactly when the buyer's price is below the old promise.
-- A range's grade, upgrades and warning are right for every kilogram in it, and its prices are
-  bounds.
+  The reason is the first limit of the promised grade that's missed, or deductions if none is.
+- A range's grade, upgrades, warning and reason are right for every kilogram in it. Its two prices
+  are the lowest and the highest that its mixes get.
 - No input makes the Stet code's weights or prices overflow.
 
 ## What's checked on every call
@@ -91,8 +92,7 @@ for its own mixes.
 
 ## What's only tested
 - The C estimator and the code that calls it.
-- Reading the files, refusing to blend a bin with itself, the reason for each warning, and
-  the printed report.
+- Reading the files, refusing to blend a bin with itself, and the printed report.
 
 Whole blends are also compared with a slow model on generated tables. test/largest.sh runs the
 heaviest blend, which takes a few seconds, since the time grows with the load.

@@ -79,9 +79,28 @@ pub fn promises_for_blend(blend: Blend) -> List<PromisedRun> {
 // Why the buyer pays less than the old estimator promised.
 pub type Letdown = misses(Limit) | deductions
 
+// Says that a reason is true of the grade that was promised.
+pub spec fn Letdown.is_true(self, table: Table, readings: Rounded, promise: Offer?) -> Bool {
+  promised = promise else return false
+  grade = table.grades.get(promised.grade) else return false
+  match self {
+    :misses(limit) => grade.is_first_miss(limit, readings)
+    :deductions => grade.is_met_by(readings)
+  }
+}
+
 // Returns none if the buyer pays at least what was promised.
 pub fn letdown(table: Table, readings: Rounded, promise: Offer?) -> Letdown? {
   claim (result is not none) == (price_of(table.best_offer(readings)) < price_of(promise))
+  claim if result is some(reason) { reason.is_true(table, readings, promise) }
+
+  // Where a base price was promised, deductions are blamed only if the wheat really incurs one.
+  claim if result is some(:deductions) and promise is some(promised) {
+    grade = table.grades[promised.grade]
+    if promised.price == grade.price {
+      grade.deductions.any(deduction => deduction.applies_to(readings))
+    }
+  }
 
   promised = try promise
   if price_of(table.best_offer(readings)) >= promised.price { return none }

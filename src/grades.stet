@@ -63,6 +63,7 @@ pub type Limit = protein_floor | protein_ceiling | moisture | undersized
 // Returns the first limit that the readings miss, or none if they meet them all.
 pub fn Grade.missed_limit(self, readings: Rounded) -> Limit? {
   claim (result is none) == @is_met_by(readings)
+  claim if result is some(limit) { @is_first_miss(limit, readings) }
 
   if readings.protein < @min_protein { return :protein_floor }
   if readings.protein > @max_protein { return :protein_ceiling }
@@ -75,6 +76,19 @@ pub spec fn Grade.is_met_by(self, readings: Rounded) -> Bool {
   @min_protein <= readings.protein <= @max_protein
     and readings.moisture <= @max_moisture
     and readings.undersized <= @max_undersized
+}
+
+// Says that the readings miss this limit, and none before it in the order protein, moisture,
+// undersized.
+pub spec fn Grade.is_first_miss(self, limit: Limit, readings: Rounded) -> Bool {
+  has_protein = @min_protein <= readings.protein <= @max_protein
+  is_dry = readings.moisture <= @max_moisture
+  match limit {
+    :protein_floor => readings.protein < @min_protein
+    :protein_ceiling => readings.protein > @max_protein
+    :moisture => has_protein and not is_dry
+    :undersized => has_protein and is_dry and readings.undersized > @max_undersized
+  }
 }
 
 // A reading has 10,000 units to the point, so adjustments are exact in ten-thousandths of a cent.

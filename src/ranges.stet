@@ -1,5 +1,5 @@
 // Divides a blend's mixes into ranges that the buyer and the old estimator each treat alike.
-import ./blends { Blend, is_better_grade }
+import ./blends { Blend, is_better_grade, is_upgrade }
 import ./comparison { Letdown, PromisedRun }
 import ./grades { Offer, Price, price_of }
 import ./readings { Kg }
@@ -68,18 +68,28 @@ spec fn MixRange.is_inside(self, run: PromisedRun) -> Bool {
 
 // Says that what a range tells the farmer is true of one mix.
 spec fn MixRange.describes(self, blend: Blend, first_kg: Int, promise: Offer?) -> Bool {
-  offer = blend.offer_at(first_kg)
+  readings = blend.true_readings(first_kg)
+  offer = blend.table.best_offer(readings)
   @outcome.grade == offer?.grade
     and @lowest_price <= price_of(offer) <= @highest_price
-    and @outcome.upgrades_first == is_better_grade(offer, blend.first_offer)
-    and @outcome.upgrades_second == is_better_grade(offer, blend.second_offer)
+    and @outcome.upgrades_first == is_upgrade(offer, blend.first_offer)
+    and @outcome.upgrades_second == is_upgrade(offer, blend.second_offer)
     and @outcome.promise == promise
     and (@outcome.letdown is not none) == (price_of(offer) < price_of(promise))
+    and if @outcome.letdown is some(reason) { reason.is_true(blend.table, readings, promise) }
 }
 
 spec fn MixRange.is_true(self, blend: Blend, promise: Offer?) -> Bool {
   @least <= @most <= blend.kg
-    and every first_kg in @least..@most + 1 { @describes(blend, first_kg, promise) }
+    and (every first_kg in @least..@most + 1 { @describes(blend, first_kg, promise) })
+    and @has_mix_at(blend, @lowest_price)
+    and @has_mix_at(blend, @highest_price)
+}
+
+// Without this, a range could say that it pays from nothing up to any price at all.
+spec fn MixRange.has_mix_at(self, blend: Blend, price: Price) -> Bool {
+  @most <= blend.kg
+    and any first_kg in @least..@most + 1 { price_of(blend.offer_at(first_kg)) == price }
 }
 
 fn split_run(blend: Blend, run: PromisedRun) -> List<MixRange> {
@@ -130,7 +140,7 @@ fn split_run(blend: Blend, run: PromisedRun) -> List<MixRange> {
 fn single_mix(blend: Blend, first_kg: Kg, promise: Offer?) -> MixRange {
   require first_kg <= blend.kg
   claim result.least == first_kg and result.most == first_kg
-  claim result.describes(blend, first_kg, promise)
+  claim result.is_true(blend, promise)
 
   readings = blend.readings_at(first_kg)
   offer = blend.table.best_offer(readings)
