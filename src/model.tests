@@ -1,7 +1,8 @@
 // Compares the program with a slow model of its rules, on generated tables and bins. The model
 // calls none of the program's functions.
 import ./blends { Blend }
-import ./grades { Adjustment, Grade, Money, Offer, Side, Table }
+import ./comparison { Letdown }
+import ./grades { Adjustment, Grade, Limit, Money, Side, Table }
 import ./lots { Lot }
 import ./ranges
 import ./readings { FourPlaces, Measure, Percent, Readings, Rounding, Roundings }
@@ -69,7 +70,12 @@ fn DrawnBin.build(self) -> Lot {
 }
 
 // A part of a load, as its readings and its weight.
-type Part = (Readings, Int)
+pub type Part = (Readings, Int)
+
+// A position in the table, or none for rejected wheat, and a price per tonne.
+pub data Quote { grade: Size?, cents: Int }
+
+const rejected = Quote { grade: none, cents: 0 }
 
 fn model_reading(parts: [Part], rounding: Rounding, pick: fn(Readings) -> Percent) -> Int {
   total = parts.sum(part => pick(part.0).units * part.1)
@@ -89,29 +95,39 @@ fn model_adjustment(adjustment: Adjustment, readings: [Int; 3]) -> Int {
   counted * adjustment.per_point.units
 }
 
-// Returns the grade and the price in cents.
-fn model_offer(table: Table, parts: [Part]) -> (Int?, Int) {
-  readings = [
+// Returns the buyer's protein, moisture and undersized, in parts per million.
+pub fn model_readings(table: Table, parts: [Part]) -> [Int; 3] {
+  [
     model_reading(parts, table.rounding.protein, wheat => wheat.protein),
     model_reading(parts, table.rounding.moisture, wheat => wheat.moisture),
     model_reading(parts, table.rounding.undersized, wheat => wheat.undersized),
   ]
+}
 
-  var met = List<(Int, Int)>()
+fn model_misses(grade: Grade, readings: [Int; 3]) -> List<Limit> {
+  checks: [(Limit, Bool); 4] = [
+    (:protein_floor, readings[0] >= grade.min_protein.units),
+    (:protein_ceiling, readings[0] <= grade.max_protein.units),
+    (:moisture, readings[1] <= grade.max_moisture.units),
+    (:undersized, readings[2] <= grade.max_undersized.units),
+  ]
+
+  checks.filter(check => not check.1).map(check => check.0)
+}
+
+pub fn model_offer(table: Table, parts: [Part]) -> Quote {
+  readings = model_readings(table, parts)
+  var met = List<Quote>()
   for at, grade in table.grades {
-    if not (grade.min_protein.units <= readings[0] <= grade.max_protein.units) { continue }
-    if readings[1] > grade.max_moisture.units or readings[2] > grade.max_undersized.units {
-      continue
-    }
-
+    if not model_misses(grade, readings).is_empty() { continue }
     var exact = grade.price.units * 10_000
     for bonus in grade.bonuses { exact += model_adjustment(bonus, readings) }
     for deduction in grade.deductions { exact -= model_adjustment(deduction, readings) }
-    met.push((at, max(exact, 0).mul_div(1, 10_000, :half_up) else panic("it fits")))
+    cents = max(exact, 0).mul_div(1, 10_000, :half_up) else panic("it fits")
+    met.push(Quote { grade: at, cents })
   }
 
-  best = met.sorted_by(offer => -offer.1).first() else return (none, 0)
-  (best.0, best.1)
+  met.sorted_by(offer => -offer.cents).first() else rejected
 }
 
 fn twice_rounded(parts: [Part], pick: fn(Readings) -> Percent) -> Int {
@@ -119,23 +135,42 @@ fn twice_rounded(parts: [Part], pick: fn(Readings) -> Percent) -> Int {
   (hundredths.mul_div(1, 1000, :half_up) else panic("it fits")) * 1000
 }
 
-// Returns the price that the old estimator promises, in cents.
-fn model_promise(table: Table, parts: [Part]) -> Int {
+// A dearer grade is higher on the ladder, and so is the earlier of two at one price.
+fn height(quote: Quote) -> (Int, Int) { (quote.cents, -(quote.grade else 0)) }
+
+fn highest_rung(table: Table, passes: fn(Grade) -> Bool) -> Quote {
+  var passed = List<Quote>()
+  for at, grade in table.grades {
+    if passes(grade) { passed.push(Quote { grade: at, cents: grade.price.units }) }
+  }
+
+  passed.max_by(height) else rejected
+}
+
+pub fn model_promise(table: Table, parts: [Part]) -> Quote {
   protein = twice_rounded(parts, wheat => wheat.protein)
   moisture = twice_rounded(parts, wheat => wheat.moisture)
   undersized = twice_rounded(parts, wheat => wheat.undersized)
-  prices = [
-    table.grades.filter(grade => protein >= grade.min_protein.units),
-    table.grades.filter(grade => moisture <= grade.max_moisture.units),
-    table.grades.filter(grade => undersized <= grade.max_undersized.units),
-  ].map(passed => passed.map(grade => grade.price.units).max() else 0)
-  prices.min() else panic("there are three")
+  rungs = [
+    highest_rung(table, grade => protein >= grade.min_protein.units),
+    highest_rung(table, grade => moisture <= grade.max_moisture.units),
+    highest_rung(table, grade => undersized <= grade.max_undersized.units),
+  ]
+
+  rungs.min_by(height) else panic("there are three")
 }
 
-fn model_payment(cents: Int, kg: Int) -> Int { (cents * kg + 500) / 1000 }
+pub fn model_letdown(table: Table, parts: [Part]) -> Letdown? {
+  promise = model_promise(table, parts)
+  if model_offer(table, parts).cents >= promise.cents { return none }
+  misses = model_misses(table.grades[try promise.grade], model_readings(table, parts))
+  if misses.first() is some(limit) { :misses(limit) } else { :deductions }
+}
 
-fn beats(blended: (Int?, Int), alone: (Int?, Int)) -> Bool {
-  blended.0 != alone.0 and blended.1 > alone.1
+pub fn model_payment(cents: Int, kg: Int) -> Int { (cents * kg + 500) / 1000 }
+
+pub fn beats(blended: Quote, alone: Quote) -> Bool {
+  blended.grade != alone.grade and blended.cents > alone.cents
 }
 
 test "ranges and suggestions agree with the model" (
@@ -160,17 +195,18 @@ test "ranges and suggestions agree with the model" (
       parts: [Part; 2] = [(first.readings, first_kg), (second.readings, kg - first_kg)]
       offer = model_offer(table, parts)
       promised = model_promise(table, parts)
-      expect range.outcome.grade == offer.0
-      expect (range.outcome.promise?.price.units else 0) == promised
-      expect (range.outcome.letdown is not none) == (offer.1 < promised)
+      expect range.outcome.grade == offer.grade
+      expect range.outcome.promise?.grade == promised.grade
+      expect (range.outcome.promise?.price.units else 0) == promised.cents
+      expect range.outcome.letdown == model_letdown(table, parts)
       expect range.outcome.upgrades_first == beats(offer, first_alone)
       expect range.outcome.upgrades_second == beats(offer, second_alone)
       seen.push(first_kg)
-      prices.push(offer.1)
+      prices.push(offer.cents)
 
-      gain = model_payment(offer.1, kg)
-        - model_payment(first_alone.1, first_kg)
-        - model_payment(second_alone.1, kg - first_kg)
+      gain = model_payment(offer.cents, kg)
+        - model_payment(first_alone.cents, first_kg)
+        - model_payment(second_alone.cents, kg - first_kg)
       if gain > best_gain and (beats(offer, first_alone) or beats(offer, second_alone)) {
         (best, best_gain) = (first_kg, gain)
       }
