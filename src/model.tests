@@ -8,15 +8,21 @@ import ./ranges
 import ./readings { FourPlaces, Measure, Percent, Readings, Rounding, Roundings }
 
 // Everything is drawn from 10% to 12%, so that blends often cross limits.
-type Reading = Int where 0 <= it <= 20_000
-type Tenths = Int where 0 <= it <= 20
-type Dollars = Int where 1 <= it <= 6
-type RateCents = Int where 0 <= it <= 2000
-type BinKg = Int where 1 <= it <= 300
+pub type Reading = Int where 0 <= it <= 20_000
+pub type Tenths = Int where 0 <= it <= 20
+pub type Dollars = Int where 1 <= it <= 6
+pub type RateCents = Int where 0 <= it <= 2000
+pub type BinKg = Int where 1 <= it <= 300
 
-data DrawnAdjustment { reading: Measure, side: Side, from: Tenths, width: Tenths, rate: RateCents }
+pub data DrawnAdjustment {
+  reading: Measure,
+  side: Side,
+  from: Tenths,
+  width: Tenths,
+  rate: RateCents,
+}
 
-data DrawnGrade {
+pub data DrawnGrade {
   price: Dollars,
   floor: Tenths,
   band: Tenths?,
@@ -26,7 +32,7 @@ data DrawnGrade {
   deductions: [DrawnAdjustment?; 2],
 }
 
-data DrawnBin { kg: BinKg, protein: Reading, moisture: Reading, undersized: Reading }
+pub data DrawnBin { kg: BinKg, protein: Reading, moisture: Reading, undersized: Reading }
 
 fn percent(above_ten: Int) -> Percent { FourPlaces.units(100_000 + above_ten) }
 
@@ -59,14 +65,20 @@ fn DrawnGrade.build(self, at: Int) -> Grade {
   }
 }
 
-fn DrawnBin.build(self) -> Lot {
+pub data DrawnTable { rounding: Roundings, grades: [DrawnGrade; 4] }
+
+pub fn DrawnTable.build(self) -> Table {
+  Table { rounding: @rounding, grades: List.filled_by(4, at => @grades[at].build(at)) }
+}
+
+pub fn DrawnBin.build(self, name: Str) -> Lot {
   readings = Readings {
     protein: percent(@protein),
     moisture: percent(@moisture),
     undersized: percent(@undersized),
   }
 
-  Lot { name: "bin", kg: @kg, readings }
+  Lot { name, kg: @kg, readings }
 }
 
 // A part of a load, as its readings and its weight.
@@ -174,13 +186,12 @@ pub fn beats(blended: Quote, alone: Quote) -> Bool {
 }
 
 test "ranges and suggestions agree with the model" (
-  rounding: Roundings,
-  drawn_grades: [DrawnGrade; 4],
+  drawn_table: DrawnTable,
   drawn_bins: [DrawnBin; 2],
   left_over: BinKg,
 ) {
-  table = Table { rounding, grades: List.filled_by(4, at => drawn_grades[at].build(at)) }
-  (first, second) = (drawn_bins[0].build(), drawn_bins[1].build())
+  table = drawn_table.build()
+  (first, second) = (drawn_bins[0].build("east"), drawn_bins[1].build("west"))
   kg = max(first.kg + second.kg + 1 - left_over, 2)
   blend = Blend(table, first, second, kg)
   first_alone = model_offer(table, [(first.readings, 1)])
