@@ -94,5 +94,5 @@ for its own mixes.
 - The C estimator and the code that calls it.
 - Reading the files, refusing to blend a bin with itself, and the printed report.
 
-Whole blends, and the printed report on loads, are compared with a slow model on generated tables. test/largest.sh runs the
+Both printed reports are compared, whole, with a slow model on generated tables. test/largest.sh runs the
 heaviest blend, which takes a few seconds, since the time grows with the load.

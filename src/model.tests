@@ -1,5 +1,6 @@
 // Compares the program with a slow model of its rules, on generated tables and bins. The model
 // calls none of the program's functions.
+import arrays
 import ./blends { Blend }
 import ./comparison { Letdown }
 import ./grades { Adjustment, Grade, Limit, Money, Side, Table }
@@ -79,6 +80,14 @@ pub fn DrawnBin.build(self, name: Str) -> Lot {
   }
 
   Lot { name, kg: @kg, readings }
+}
+
+pub data DrawnBlend { table: DrawnTable, bins: [DrawnBin; 2], left_over: BinKg }
+
+pub fn DrawnBlend.build(self) -> Blend {
+  (first, second) = (@bins[0].build("east"), @bins[1].build("west"))
+  kg = max(first.kg + second.kg + 1 - @left_over, 2)
+  Blend(@table.build(), first, second, kg) catch _ { panic("they fill it") }
 }
 
 // A part of a load, as its readings and its weight.
@@ -181,51 +190,73 @@ pub fn model_letdown(table: Table, parts: [Part]) -> Letdown? {
 
 pub fn model_payment(cents: Int, kg: Int) -> Int { (cents * kg + 500) / 1000 }
 
-pub fn beats(blended: Quote, alone: Quote) -> Bool {
+fn beats(blended: Quote, alone: Quote) -> Bool {
   blended.grade != alone.grade and blended.cents > alone.cents
 }
 
-test "ranges and suggestions agree with the model" (
-  drawn_table: DrawnTable,
-  drawn_bins: [DrawnBin; 2],
-  left_over: BinKg,
-) {
-  table = drawn_table.build()
-  (first, second) = (drawn_bins[0].build("east"), drawn_bins[1].build("west"))
-  kg = max(first.kg + second.kg + 1 - left_over, 2)
-  blend = Blend(table, first, second, kg)
-  first_alone = model_offer(table, [(first.readings, 1)])
-  second_alone = model_offer(table, [(second.readings, 1)])
+// Returns the kilograms from the first bin of every mix that can be made.
+pub fn model_mixes(blend: Blend) -> List<Int> {
+  List
+    .filled_by(blend.kg, n => n)
+    .filter(n => 0 < n <= blend.first.kg and blend.kg - n <= blend.second.kg)
+}
 
-  var seen = List<Int>(), best: Int? = none, best_gain = 0
+pub fn parts_of(blend: Blend, first_kg: Int) -> [Part; 2] {
+  [(blend.first.readings, first_kg), (blend.second.readings, blend.kg - first_kg)]
+}
+
+// Says whether a mix is a better grade for the first bin, and for the second.
+pub fn model_upgrades(blend: Blend, first_kg: Int) -> [Bool; 2] {
+  parts = parts_of(blend, first_kg)
+  blended = model_offer(blend.table, parts)
+  arrays.map(parts, part => beats(blended, model_offer(blend.table, [part])))
+}
+
+// Returns the payment for one load that holds these parts.
+pub fn model_earnings(table: Table, parts: [Part]) -> Int {
+  model_payment(model_offer(table, parts).cents, parts.sum(part => part.1))
+}
+
+pub fn model_earnings_apart(table: Table, parts: [Part]) -> Int {
+  parts.sum(part => model_earnings(table, [part]))
+}
+
+pub fn model_suggestion(blend: Blend) -> Int? {
+  var best: Int? = none, best_gain = 0
+  for first_kg in model_mixes(blend) {
+    if not model_upgrades(blend, first_kg).has(true) { continue }
+    parts = parts_of(blend, first_kg)
+    gain = model_earnings(blend.table, parts) - model_earnings_apart(blend.table, parts)
+    if gain > best_gain { (best, best_gain) = (first_kg, gain) }
+  }
+
+  best
+}
+
+test "ranges and suggestions agree with the model" (drawn: DrawnBlend) {
+  blend = drawn.build()
+  var seen = List<Int>()
   found = ranges.compare(blend)
   for at, range in found {
     if at > 0 { expect found[at - 1].outcome != range.outcome }
     var prices = List<Int>()
     for first_kg in range.least..=range.most {
-      parts: [Part; 2] = [(first.readings, first_kg), (second.readings, kg - first_kg)]
-      offer = model_offer(table, parts)
-      promised = model_promise(table, parts)
+      parts = parts_of(blend, first_kg)
+      offer = model_offer(blend.table, parts)
+      promised = model_promise(blend.table, parts)
       expect range.outcome.grade == offer.grade
       expect range.outcome.promise?.grade == promised.grade
       expect (range.outcome.promise?.price.units else 0) == promised.cents
-      expect range.outcome.letdown == model_letdown(table, parts)
-      expect range.outcome.upgrades_first == beats(offer, first_alone)
-      expect range.outcome.upgrades_second == beats(offer, second_alone)
+      expect range.outcome.letdown == model_letdown(blend.table, parts)
+      expect [range.outcome.upgrades_first, range.outcome.upgrades_second]
+        == model_upgrades(blend, first_kg)
       seen.push(first_kg)
       prices.push(offer.cents)
-
-      gain = model_payment(offer.cents, kg)
-        - model_payment(first_alone.cents, first_kg)
-        - model_payment(second_alone.cents, kg - first_kg)
-      if gain > best_gain and (beats(offer, first_alone) or beats(offer, second_alone)) {
-        (best, best_gain) = (first_kg, gain)
-      }
     }
 
     expect (prices.min(), prices.max()) == (range.lowest_price.units, range.highest_price.units)
   }
 
-  expect seen == List.filled_by(kg, n => n).filter(n => 0 < n <= first.kg and kg - n <= second.kg)
-  expect blend.suggest()?.first_kg == best
+  expect seen == model_mixes(blend)
+  expect blend.suggest()?.first_kg == model_suggestion(blend)
 }

@@ -1,6 +1,6 @@
 // Compares what's printed with a report that's written from the slow model. Nothing here calls the
 // helpers of report.stet.
-import ./model { DrawnBin, DrawnTable, Part, Quote }
+import ./model { DrawnBin, DrawnBlend, DrawnTable, Part, Quote }
 
 fn cents_text(cents: Int) -> Text { "{(cents / 100).with_commas()}.{(cents % 100).zero_pad(2)}" }
 
@@ -85,4 +85,92 @@ test "the report on loads agrees with the model" (
   loads =
     List.filled_by(drawn.size, at => Lot { ..drawn[at].0.build("load {at}"), kg: drawn[at].1 })
   expect for_loads(table, loads) == expected_for_loads(table, loads)
+}
+
+// Returns a mix's grade, the bins that it upgrades, and its old answer. A row is a run of mixes
+// that have all of these in common.
+fn expected_outcome(blend: Blend, first_kg: Int) -> (Text, Text, List<Text>) {
+  parts = model.parts_of(blend, first_kg)
+  upgraded: Text = match model.model_upgrades(blend, first_kg) {
+    [true, true] => "east, west"
+    [true, false] => "east"
+    [false, true] => "west"
+    [false, false] => ""
+  }
+
+  grade = expected_name(blend.table, model.model_offer(blend.table, parts))
+  (grade, upgraded, expected_old_cells(blend.table, parts))
+}
+
+fn expected_span(from: Int, to: Int, show: fn(Int) -> Text) -> Text {
+  if from == to { show(from) } else { "{show(from)} to {show(to)}" }
+}
+
+fn expected_row(blend: Blend, mixes: [Int]) -> List<Text> {
+  (least, most) = (mixes[0], mixes[mixes.size - 1])
+  (grade, upgraded, old_cells) = expected_outcome(blend, least)
+  prices = mixes
+    .map(first_kg => model.model_offer(blend.table, model.parts_of(blend, first_kg)).cents)
+    .sorted()
+  cells: List<Text> = [
+    expected_span(least, most, kg => kg.with_commas()),
+    expected_span(blend.kg - least, blend.kg - most, kg => kg.with_commas()),
+    grade,
+    expected_span(prices[0], prices[prices.size - 1], cents_text),
+    upgraded,
+  ]
+
+  cells + old_cells
+}
+
+fn expected_ranges(blend: Blend) -> Text {
+  mixes = model.model_mixes(blend)
+  rows = mixes
+    .chunks_by(first_kg => expected_outcome(blend, first_kg))
+    .map(run => expected_row(blend, run))
+  letdowns = mixes.count(
+    first_kg => model.model_letdown(blend.table, model.parts_of(blend, first_kg)) is not none
+  )
+  titles = "kg of east,kg of west,Grade,Price,Upgrades,Old grade,Old price,Disappoints"
+  laid_out(titles, "rrlrllrl", rows) + expected_tally(letdowns, mixes.size, "mix", "mixes")
+}
+
+fn expected_caution(blend: Blend, grade: Str, neighbor_kg: Int, word: Str) -> Text {
+  if not model.model_mixes(blend).has(neighbor_kg) { return "" }
+  other = expected_outcome(blend, neighbor_kg).0
+  if other == grade {
+    ""
+  } else {
+    "Careful: with 1 kg {word} of east in the load, it's {other}.\n"
+  }
+}
+
+fn expected_suggestion(blend: Blend) -> Text {
+  first_kg = model.model_suggestion(blend)
+    else return "No mix both reaches a better grade and earns more than its wheat would unblended.\n"
+
+  parts = model.parts_of(blend, first_kg)
+  grade = expected_outcome(blend, first_kg).0
+  shown = expected_readings(blend.table, parts)
+  blended = cents_text(model.model_earnings(blend.table, parts))
+  apart = cents_text(model.model_earnings_apart(blend.table, parts))
+  "Suggested blend: {parts[0].1.with_commas()} kg of east and {parts[1].1.with_commas()} kg of west.\n"
+    + "It's {grade}, with {shown[0]} protein, {shown[1]} moisture, {shown[2]} undersized.\n"
+    + "It earns {blended}, against {apart} unblended.\n"
+    + expected_caution(blend, grade, first_kg - 1, "less")
+    + expected_caution(blend, grade, first_kg + 1, "more")
+}
+
+fn expected_for_blend(blend: Blend) -> Text {
+  bins = laid_out("Bin,kg,Protein,Moisture,Undersized,Grade,Price", "lrrrrlr", [
+    expected_lot_cells(blend.table, blend.first),
+    expected_lot_cells(blend.table, blend.second),
+  ])
+
+  "{bins}\n{expected_ranges(blend)}\n{expected_suggestion(blend)}"
+}
+
+test "the report on a blend agrees with the model" (drawn: DrawnBlend) {
+  blend = drawn.build()
+  expect for_blend(blend) == expected_for_blend(blend)
 }
