@@ -1,3 +1,5 @@
+import sim
+import tasks
 import ./samples { bin, feed, hard, noodle, sample_table, table_of, wheat }
 
 fn letdown_for(load: Readings) -> Letdown? {
@@ -50,4 +52,24 @@ test "a blend's promises cover just the mixes that the bins allow" {
     PromisedRun { least: 200, most: 472, promise: Offer { grade: noodle, price: 330 } },
     PromisedRun { least: 473, most: 900, promise: Offer { grade: hard, price: 340 } },
   ]
+}
+
+test "each reading reaches the old estimator with all of its places, and each limit too" {
+  limit: readings.Percent = each(0.1, 2, 13, 99)
+  table = table_of([
+    Grade { name: "A", price: 300, min_protein: limit, max_moisture: limit, max_undersized: limit },
+  ])
+
+  expect promise_for_load(table, wheat(limit - 0.055, limit + 0.0449, limit + 0.0449))?.grade == 0
+  expect promise_for_load(table, wheat(limit - 0.0551, limit, limit)) is none
+  expect promise_for_load(table, wheat(limit, limit + 0.045, limit)) is none
+  expect promise_for_load(table, wheat(limit, limit, limit + 0.045)) is none
+}
+
+test "an answer that's off the ladder stops the program" {
+  sim.allow_panics(1)
+  OldEstimator.grade_load.answer_next(4)
+  expect tasks.isolated(() => promise_for_load(sample_table(), wheat(14))) fails tasks.StopReport {
+    ..,
+  }
 }

@@ -1,5 +1,6 @@
 // Compares what's printed with a report that's written from the slow model. Nothing here calls the
 // helpers of report.stet.
+import ./samples { table_of, wheat }
 import ./model { DrawnBin, DrawnBlend, DrawnTable, Part, Quote }
 
 fn cents_text(cents: Int) -> Text { "{(cents / 100).with_commas()}.{(cents % 100).zero_pad(2)}" }
@@ -173,4 +174,28 @@ fn expected_for_blend(blend: Blend) -> Text {
 test "the report on a blend agrees with the model" (drawn: DrawnBlend) {
   blend = drawn.build()
   expect for_blend(blend) == expected_for_blend(blend)
+}
+
+// Generated tables have no band that's one kilogram wide, and no limit finer than a tenth.
+test "a suggestion that's between two limits has a caution for each" {
+  table = table_of([
+    Grade { name: "Narrow", price: 400, min_protein: 11, max_protein: 11 },
+    Grade { name: "High", price: 200, min_protein: 11 },
+  ])
+
+  east = Lot { name: "east", kg: 10, readings: wheat(14) }
+  west = Lot { name: "west", kg: 10, readings: wheat(9) }
+  expect for_blend(Blend(table, east, west, 10)).lines().last_items(5) == [
+    "Suggested blend: 4 kg of east and 6 kg of west.",
+    "It's Narrow, with 11.0% protein, 11.0% moisture, 3.0% undersized.",
+    "It earns 4.00, against 0.80 unblended.",
+    "Careful: with 1 kg less of east in the load, it's (rejected).",
+    "Careful: with 1 kg more of east in the load, it's High.",
+  ]
+}
+
+test "a warning gives a limit with all of its places" {
+  table = table_of([Grade { name: "Soft", price: 300, max_protein: 10.0999 }])
+  row = for_loads(table, [Lot { name: "a", kg: 1, readings: wheat(10.05) }]).lines()[1]
+  expect row.ends_with("  protein over 10.0999%")
 }
