@@ -101,3 +101,28 @@ test "a mistake in a table is refused, with its place" {
   expect refusal_with("half_up", "nearest")
     == `"rounding.protein.mode": must be half_up, half_even, down or up`
 }
+
+test "a limit is refused if it could be read in two ways" {
+  expect refusal_with(`"max_protein": 11.5`, `"max_protein": 11.5, "max_protein": 20`)
+    == `"grades[1].max_protein": appears twice`
+  expect refusal_with(`"max_protein": 11.5`, `"max_protein": null`)
+    == `"grades[1].max_protein": is null`
+  expect refusal_with(`"max_protein": 11.5`, `"max_protein": 11.50001`)
+    == `"grades[1].max_protein": must have at most 4 digits after the point`
+}
+
+test "an adjustment has to end on its own side" {
+  wrong_side = `"grades[0].bonuses[0]": "to" must be on the given side of "from"`
+  bonus = `"above", "from": 13.0, "to": 15.0`
+  expect refusal_with(bonus, `"below", "from": 13.0, "to": 12.9`) == "accepted"
+  expect refusal_with(bonus, `"below", "from": 13.0, "to": 13.0`) == wrong_side
+  expect refusal_with(bonus, `"below", "from": 13.0, "to": 15.0`) == wrong_side
+  expect refusal_with(bonus, `"above", "from": 13.0, "to": 13.0`) == wrong_side
+}
+
+test "a limit that the table leaves out turns no wheat away" {
+  rounding = example_text().cut_text(`"grades"`).0
+  table = Table.parse(rounding + `"grades": [{"name": "Any", "price": 100}]}`)
+  load = wheat(each(0, 100), each(0, 100), each(0, 100))
+  expect table.offer_for_load(load) == Offer { grade: 0, price: 100 }
+}

@@ -27,6 +27,8 @@ test "a mistake in a row is refused, with its place" {
     == "name: must be one line of text, and not blank, on line 2"
   expect refusal_of(header + "a,10,11,11")
     == "a row has a different number of cells than the header, on line 2"
+  expect refusal_of("name,kg,protein,moisture,undersized,protein\na,10,11,11,3,14")
+    == "two columns have the same name, on line 1"
   expect refusal_of("name,kg,protein,moisture\n")
     == "undersized: there's no column with this name, on line 1"
 }

@@ -92,6 +92,8 @@ test "a blend that can't be made is refused" with scenarios {
   with_examples(() => {
     expect run_blend("north south --kg 58001") == refused("the two bins hold only 58,000 kg")
     expect run_blend("north north --kg 20000") == refused("a blend needs two different bins")
+    expect run_blend("north nor --kg 100") == refused("no bin is named nor")
+    expect run_blend("north North --kg 100") == refused("no bin is named North")
     expect run_blend("north west --kg 100") == refused("no bin is named west")
     expect run_blend("north south --kg {each("1", "2.5", "100000001")}").exit_code == 2
 
