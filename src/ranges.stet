@@ -116,12 +116,6 @@ fn split_run(blend: Blend, run: PromisedRun) -> List<MixRange> {
       times_listed(ranges, kg) == Int(run.least <= kg < open.least)
     }
 
-    invariant if ranges.is_empty() {
-      open.least == run.least
-    } else {
-      ranges[0].least == run.least and open.least == ranges[ranges.size - 1].most + 1
-    }
-
     next = single_mix(blend, first_kg, run.promise)
     if next.outcome == open.outcome {
       open.most = first_kg

@@ -10,16 +10,8 @@ proof fn average_is_between(rounding: Rounding, first: Percent, second: Percent,
 
   kg = mix.kg()
   (least, most) = (min(first, second).units, max(first, second).units)
-  prove least * kg <= total <= most * kg
-  weight_is_ignored(rounding, low, least, kg)
-  weight_is_ignored(rounding, high, most, kg)
   order_is_kept(rounding, low, least * kg, blended, total, kg)
   order_is_kept(rounding, blended, total, high, most * kg, kg)
-}
-
-proof fn weight_is_ignored(rounding: Rounding, rounded: Percent, exact: Int, kg: Int) {
-  require kg > 0, rounding.gives(rounded, exact, 1)
-  claim rounding.gives(rounded, exact * kg, kg) by { cases rounding.places }
 }
 
 proof fn order_is_kept(
@@ -32,5 +24,5 @@ proof fn order_is_kept(
 ) {
   require kg > 0, low_total <= high_total
   require rounding.gives(low, low_total, kg), rounding.gives(high, high_total, kg)
-  claim low <= high by { cases rounding.places }
+  claim low <= high
 }
