@@ -35,7 +35,8 @@
 - The old estimator's ladder is the table's grades from the highest base price down.
 - A warning names the first limit of the promised grade that's missed, in the order protein,
   moisture, undersized. If none is missed, it blames deductions.
-- A reading with more than four places is refused, since shortening it would round it twice.
+- A reading with more than four places is refused, since shortening it would round it twice. Zeros
+  at its end don't count.
 - Grades need different names. Loads may share one, but a bin whose name is shared can't be blended.
 - So that sums can't overflow, a base price is at most 1,000,000, a rate at most 10,000 a point, and
   a grade has at most 100 bonuses and 100 deductions.

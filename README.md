@@ -67,12 +67,15 @@ made up. A field that isn't listed here is refused.
 | `bonuses`, `deductions` | Each adds or takes `per_point` for every percentage point, pro rata, that a rounded `reading` is on one `side` (`above` or `below`) of `from`. It stops counting at `to`, if that's given |
 
 ## What's proved
+The proofs start from a table and readings that have already been read, and stop at the values that
+the report prints.
 - Each rounded reading is the exact reading of the load or blend, rounded once to the table's
   places and in its mode. A blend never reads higher or lower than both of its bins.
 - A load gets a grade only if it meets all of that grade's limits, and no grade that it meets pays
   more. A tie goes to the first. It's rejected only if it meets none, and then earns nothing.
 - A price is the base price plus the bonuses and less the deductions, to the nearest cent and never
-  below zero. It's under the base price only if a deduction applies, and over it only if a bonus does.
+  below zero. It's under the base price only if a deduction applies, and over it only if a bonus
+  does.
 - A payment is the price times the weight, to the nearest cent. A higher price never pays less.
 - A suggested blend is in whole kilograms, fills the load, and takes no more than either bin holds.
   For at least one bin it's another grade at a higher price, and it earns more than its wheat would
@@ -80,19 +83,25 @@ made up. A field that isn't listed here is refused.
   suggestion whenever one gains anything.
 - A load or a mix is judged to disappoint exactly when the buyer's price is below the old promise.
   The reason is the first limit of the promised grade that's missed, or deductions if none is.
+  Finding that promise is only tested.
 - A range's grade, upgrades, warning and reason are right for every kilogram in it. Its two prices
   are the lowest and the highest that its mixes get.
 - No input makes the Stet code's weights or prices overflow.
 
 ## What's checked on every call
 The C code has to answer once about each mix, in order, and stay on its ladder. Otherwise the
-program stops with code 101 and prints no report. Given that check, it's proved that each mix the
-bins allow is in exactly one range, that no other is in any, and that a range has the old answer
-for its own mixes.
+program stops with code 101 and prints no report. Once that check has passed, it's proved that each
+mix the bins allow is in exactly one range, and that no other mix is in any.
 
 ## What's only tested
-- The C estimator and the code that calls it.
-- Reading the files, refusing to blend a bin with itself, and the printed report.
+- The old promise: the C estimator, the ladder and readings that it's given, and turning its answer
+  into a grade and a price.
+- Reading the files and the command line, finding a bin by its name, and refusing to blend a bin
+  with itself.
+- The printed reports: which values go in each row and sentence, the count of disappointments, the
+  "Careful" lines, and that neighboring ranges differ.
 
-Both printed reports are compared, whole, with a slow model on generated tables. test/largest.sh runs the
-heaviest blend, which takes a few seconds, since the time grows with the load.
+Both reports are compared, whole, with ones written from a slow model. Its generated tables have
+four grades, its readings are from 10% to 12%, and its blends weigh up to 600 kg. Beyond those there
+are only examples. test/largest.sh runs the heaviest blend, which takes a few seconds, since the
+time grows with the load.

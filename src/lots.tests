@@ -8,6 +8,7 @@ test "columns are found by name, and readings aren't rounded" {
 }
 
 expect parse(header).is_empty()
+expect parse(header + "a,10,11.50000,11,3")[0].readings == wheat(11.5)
 
 fn refusal_of(text: Str) -> Text {
   _ = parse(text) catch e { return "{e}" }
