@@ -1,6 +1,5 @@
 // Compares the program with a slow model of its rules, on generated tables and bins. The model
 // calls none of the program's functions.
-import arrays
 import ./blends { Blend }
 import ./comparison { Letdown }
 import ./grades { Adjustment, Grade, Limit, Money, Side, Table }
@@ -206,10 +205,10 @@ pub fn parts_of(blend: Blend, first_kg: Int) -> [Part; 2] {
 }
 
 // Says whether a mix is a better grade for the first bin, and for the second.
-pub fn model_upgrades(blend: Blend, first_kg: Int) -> [Bool; 2] {
+pub fn model_upgrades(blend: Blend, first_kg: Int) -> List<Bool> {
   parts = parts_of(blend, first_kg)
   blended = model_offer(blend.table, parts)
-  arrays.map(parts, part => beats(blended, model_offer(blend.table, [part])))
+  parts.map(part => beats(blended, model_offer(blend.table, [part])))
 }
 
 // Returns the payment for one load that holds these parts.

@@ -96,7 +96,7 @@ fn expected_outcome(blend: Blend, first_kg: Int) -> (Text, Text, List<Text>) {
     [true, true] => "east, west"
     [true, false] => "east"
     [false, true] => "west"
-    [false, false] => ""
+    else => ""
   }
 
   grade = expected_name(blend.table, model.model_offer(blend.table, parts))
