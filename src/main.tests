@@ -88,6 +88,17 @@ test "a load that empties both bins has one mix, which needn't be worth making" 
   })
 }
 
+test "a suggestion that's on a limit has its caution even if it empties the bins" with scenarios {
+  with_examples(() => {
+    // Together they have exactly 12.95% protein, which only just rounds up to Hard's limit.
+    write_file("farm.csv", farm.utf8_lossy() + "high,10000,13.9,11,3\nlow,10000,12,11,3\n")
+    expect run_blend("high low --kg 20000").stdout.lines().last()
+      == "Careful: with 1 kg less of high in the load, it's Standard."
+    expect run_blend("low high --kg 20000").stdout.lines().last()
+      == "Careful: with 1 kg more of low in the load, it's Standard."
+  })
+}
+
 test "a blend that can't be made is refused" with scenarios {
   with_examples(() => {
     expect run_blend("north south --kg 58001") == refused("the two bins hold only 58,000 kg")
