@@ -136,9 +136,10 @@ fn expected_ranges(blend: Blend) -> Text {
   laid_out(titles, "rrlrllrl", rows) + expected_tally(letdowns, mixes.size, "mix", "mixes")
 }
 
+// The risk depends only on what's in the load, and not on what's left in the bins.
 fn expected_caution(blend: Blend, grade: Str, neighbor_kg: Int, word: Str) -> Text {
-  if not model.model_mixes(blend).has(neighbor_kg) { return "" }
-  other = expected_outcome(blend, neighbor_kg).0
+  neighbor = model.model_offer(blend.table, model.parts_of(blend, neighbor_kg))
+  other = expected_name(blend.table, neighbor)
   if other == grade {
     ""
   } else {
