@@ -32,6 +32,8 @@
 - A blend takes at least a kilogram from each of two different bins. Its readings are averages by
   weight, with no correction for moisture.
 - A mix that earns more without reaching a better grade isn't suggested.
+- A suggestion has a "Careful" line if swapping one kilogram between its two wheats would change
+  its grade, even if a bin has none to spare. A limit that's further off gets no such line.
 - The old estimator's ladder is the table's grades from the highest base price down.
 - A warning names the first limit of the promised grade that's missed, in the order protein,
   moisture, undersized. If none is missed, it blames deductions.

@@ -97,8 +97,8 @@ fn suggestion_text(blend: Blend) -> Text {
   text.add("It earns {paid}, against {money(blend.payment_apart(mix))} unblended.\n")
 
   // The best mix is often the last one inside a limit, which a farmer may not want to risk.
+  // That's so even if it empties a bin, since scales and a bin's weight can be off.
   for (change, word) in [(-1, "less"), (1, "more")] {
-    if not blend.can_take(mix.first_kg + change) { continue }
     grade = blend.offer_at(mix.first_kg + change)?.grade
     if grade == offer?.grade { continue }
     text.add("Careful: with 1 kg {word} of {blend.first.name} in the load, ")
