@@ -102,6 +102,14 @@ test "a mistake in a table is refused, with its place" {
     == `"rounding.protein.mode": must be half_up, half_even, down or up`
 }
 
+test "a grade's name is refused if the report would read as another grade, or as none" {
+  expect refusal_with("Noodle", "Hard ") == `"grades": must list grades, each with its own name`
+  expect refusal_with("Noodle", "(rejected)")
+    == `"grades[1].name": is how the report shows wheat with no grade`
+  expect refusal_with("Noodle", "\u{ad}")
+    == `"grades[1].name": must be one line of text, and not blank`
+}
+
 test "a limit is refused if it could be read in two ways" {
   expect refusal_with(`"max_protein": 11.5`, `"max_protein": 11.5, "max_protein": 20`)
     == `"grades[1].max_protein": appears twice`
