@@ -1,4 +1,4 @@
-import ./samples { feed, hard, noodle, sample_table, standard, table_of, wheat }
+import ./samples { DrawnName, feed, hard, noodle, sample_table, standard, table_of, wheat }
 
 fn grade_of(load: Readings) -> Size? { sample_table().offer_for_load(load)?.grade }
 fn price_paid(table: Table, load: Readings) -> Price { price_of(table.offer_for_load(load)) }
@@ -108,6 +108,19 @@ test "a grade's name is refused if the report would read as another grade, or as
     == `"grades[1].name": is how the report shows wheat with no grade`
   expect refusal_with("Noodle", "\u{ad}")
     == `"grades[1].name": must be one line of text, and not blank`
+}
+
+test "a table is accepted just when a reader can tell all of its answers apart" (
+  first: DrawnName,
+  second: DrawnName,
+) {
+  text = example_text().replace("Hard", first.build()).replace("Feed", second.build())
+  if Set.of([first.label, second.label, :rejected]).size == 3 {
+    expect Table.parse(text).grades.map(grade => grade.name)
+      == [first.build(), "Noodle", "Standard", second.build()]
+  } else {
+    expect Table.parse(text) fails json.Error { .. }
+  }
 }
 
 test "a limit is refused if it could be read in two ways" {

@@ -46,3 +46,36 @@ pub fn sample_table() -> Table {
     Grade { name: "Feed", price: 230, max_moisture: 14, max_undersized: 15 },
   ])
 }
+
+// No two of these can be taken for each other in a report, though some differ only slightly.
+pub table Label | text: Str {
+  south         | "Süd 1"
+  lower_case    | "süd 1"
+  no_accent     | "Sud 1"
+  no_gap        | "Süd1"
+  rejected      | "(rejected)"
+}
+
+pub table Filler   | text: Str {
+  nothing          | ""
+  space            | " "
+  no_break_space   | "\u{a0}"
+  zero_width_space | "\u{200b}"
+  soft_hyphen      | "\u{ad}"
+}
+
+// One of the ways in which a label can be typed or pasted, and still read the same.
+pub data DrawnName {
+  label: Label,
+  before: Filler,
+  after: Filler,
+  has_separate_accent: Bool,
+  has_no_break_space: Bool,
+}
+
+pub fn DrawnName.build(self) -> Text {
+  var text: Text = @label.text
+  if @has_separate_accent { text = text.replace("ü", "u\u{308}") }
+  if @has_no_break_space { text = text.replace(" ", "\u{a0}") }
+  "{@before.text}{text}{@after.text}"
+}
