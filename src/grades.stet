@@ -1,5 +1,6 @@
 // A buyer's table, and the grade and price that it gives a load.
 import json { Json }
+import ./names { Name }
 import ./readings { Kg, Measure, Percent, Readings, Rounded, Roundings }
 
 pub type Money = Decimal(2)
@@ -12,11 +13,10 @@ pub type Adjustments = List<Adjustment> where it.size <= 100
 // The most is the highest base price, with 100 bonuses of 100 points at the highest rate.
 pub type Price = Money where 0 <= it <= 101_000_000
 
-pub type Name = Text where is_name(it), "must be one line of text, and not blank"
+pub const rejected_label = "(rejected)"
 
-fn is_name(text: Str) -> Bool {
-  not text.is_blank() and text.char_list().all(char => not char.is_unsafe_to_print())
-}
+pub type GradeName = Name
+  where names.key(it) != rejected_label, "is how the report shows wheat with no grade"
 
 pub type Side = above | below
 
@@ -27,7 +27,7 @@ pub data Adjustment { reading: Measure, side: Side, from: Percent, to: Percent?,
     "\"to\" must be on the given side of \"from\""
 
 pub data Grade {
-  name: Name,
+  name: GradeName,
   price: BasePrice,
   min_protein: Percent = 0,
   max_protein: Percent = 100,
@@ -41,7 +41,7 @@ pub type Grades = List<Grade>
   where not it.is_empty() and has_distinct_names(it), "must list grades, each with its own name"
 
 fn has_distinct_names(grades: [Grade]) -> Bool {
-  Set.of(grades.map(grade => grade.name)).size == grades.size
+  Set.of(grades.map(grade => names.key(grade.name))).size == grades.size
 }
 
 pub data Table { rounding: Roundings, grades: Grades }

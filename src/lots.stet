@@ -1,6 +1,6 @@
 // The farm's wheat, as it's listed in a CSV file.
 import csv
-import ./grades { Name }
+import ./names { Name }
 import ./readings { Kg, Percent, Readings }
 
 // A load on a truck, or what a bin holds.

@@ -2,7 +2,7 @@
 import unicode { Align }
 import ./blends { Blend }
 import ./comparison { Letdown }
-import ./grades { Grade, Limit, Money, Offer, Table, payment, price_of }
+import ./grades { Grade, Limit, Money, Offer, Table, payment, price_of, rejected_label }
 import ./lots { Lot }
 import ./ranges { MixRange }
 import ./readings { FourPlaces, Kg, Measure, Percent, Rounded, Roundings }
@@ -150,7 +150,7 @@ fn format_table(columns: [Column], take rows: List<List<Text>>) -> Text {
 }
 
 fn grade_name(table: Table, grade: Size?) -> Text {
-  if grade is some(at) { table.grade_at(at).name } else { "(rejected)" }
+  if grade is some(at) { table.grade_at(at).name } else { rejected_label }
 }
 
 fn letdown_text(table: Table, promise: Offer?, letdown: Letdown?) -> Text {
