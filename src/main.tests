@@ -113,3 +113,12 @@ test "a blend that can't be made is refused" with scenarios {
     expect run_blend("south swept --kg 100") == refused("the bin swept is empty")
   })
 }
+
+test "a bin is found by its name as it reads" with scenarios {
+  with_examples(() => {
+    write_file("farm.csv", farm.utf8_lossy() + "north\u{a0},5,11,11,3\nSu\u{308}d,900,11,11,3\n")
+    expect run_blend("north south --kg 100") == refused("more than one bin is named north")
+    expect run_blend("Süd south --kg 100").stdout.lines()[1].words().get(1) == "900"
+    expect run_blend("Süd Su\u{308}d --kg 1800") == refused("a blend needs two different bins")
+  })
+}
