@@ -1,5 +1,6 @@
 // These tests run the real main on a simulated machine, with the real C code.
 import server/scenarios { CommandResult, run_command, write_file }
+import ./samples { DrawnName, sample_table, wheat }
 
 const buyer: [u8] = embed "../examples/buyer.json"
 const farm: [u8] = embed "../examples/farm.csv"
@@ -121,4 +122,20 @@ test "a bin is found by its name as it reads" with scenarios {
     expect run_blend("Süd south --kg 100").stdout.lines()[1].words().get(1) == "900"
     expect run_blend("Süd Su\u{308}d --kg 1800") == refused("a blend needs two different bins")
   })
+}
+
+test "a blend is made just when its names pick out two different bins, and it's made from those" (
+  listed: [DrawnName; 3],
+  asked: [DrawnName; 2],
+) {
+  // Each bin's weight says which one it is.
+  bins = List.filled_by(3, at => Lot { name: listed[at].build(), kg: at + 1, readings: wheat(12) })
+  meant = asked.map(name => bins.filter(bin => listed[bin.kg - 1].label == name.label))
+  (first, second) = (asked[0].build(), asked[1].build())
+  if meant[0].size == 1 and meant[1].size == 1 and meant[0] != meant[1] {
+    blend = choose_blend(sample_table(), bins, first, second, 2)
+    expect (blend.first, blend.second) == (meant[0][0], meant[1][0])
+  } else {
+    expect choose_blend(sample_table(), bins, first, second, 2) fails BadInput { .. }
+  }
 }
