@@ -39,9 +39,9 @@
   moisture, undersized. If none is missed, it blames deductions.
 - A reading with more than four places is refused, since shortening it would round it twice. Zeros
   at its end don't count.
-- Grades need different names, and none may be "(rejected)". Two grades' names are the same if they
-  differ only in the kind or amount of space around their words, in invisible characters, or in how
-  an accent is encoded. Capitals count.
-- Loads may share a name, but a bin whose name is shared can't be blended.
+- Grades need different names, and none may be "(rejected)". Loads may share a name, but a bin whose
+  name is shared can't be blended.
+- Two names are the same if they differ only in the kind or amount of space around their words, in
+  invisible characters, or in how an accent is encoded. Capitals count.
 - So that sums can't overflow, a base price is at most 1,000,000, a rate at most 10,000 a point, and
   a grade has at most 100 bonuses and 100 deductions.

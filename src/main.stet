@@ -10,6 +10,7 @@ import system
 import ./blends { Blend, LoadKg }
 import ./grades { Table }
 import ./lots { Lot }
+import ./names
 import ./report
 
 // Grades and prices wheat from a buyer's table, and shows where the old estimator would disappoint.
@@ -42,7 +43,8 @@ fn read_lots(file: cli.File) -> List<Lot> {
 }
 
 fn find_bin(bins: [Lot], name: Str) -> Lot {
-  match bins.filter(bin => bin.name == name) {
+  wanted = names.key(name)
+  match bins.filter(bin => names.key(bin.name) == wanted) {
     [bin] => bin
     [] => fail BadInput { message: "no bin is named {name}" }
     else => fail BadInput { message: "more than one bin is named {name}" }
@@ -50,12 +52,14 @@ fn find_bin(bins: [Lot], name: Str) -> Lot {
 }
 
 fn choose_blend(table: Table, bins: [Lot], first: Str, second: Str, kg: LoadKg) -> Blend {
+  (first_bin, second_bin) = (find_bin(bins, first), find_bin(bins, second))
+
   // Otherwise that bin's wheat would be counted twice.
-  if first == second {
+  if first_bin == second_bin {
     fail BadInput { message: "a blend needs two different bins" }
   }
 
-  Blend(table, find_bin(bins, first), find_bin(bins, second), kg) catch blends.Refusal(refusal) {
+  Blend(table, first_bin, second_bin, kg) catch blends.Refusal(refusal) {
     message = match refusal {
       :empty_bin(name) => "the bin {name} is empty"
       :not_enough_wheat(held) => "the two bins hold only {held.with_commas()} kg"
