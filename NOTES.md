@@ -6,7 +6,17 @@
   reading separately, and quotes the base price of the lowest of the three. It gets the buyer's own
   limits and base prices, so a difference never comes from stale numbers.
 - **How large is a blend?** The spec doesn't say. The farmer gives the size of the load, and every
-  way of filling it from the two bins is tried.
+  way of filling it from the two bins is tried. Should smaller loads be tried too? On the example's
+  table, 5,000 kg at 14% protein and a large bin at 12% get no suggestion for 25,000 kg, though a
+  load of 10,500 kg would be Hard and gain 250.66.
+- **Should a suggestion keep a margin?** Here it's the mix that gains most, which is often right on
+  a limit. The README's example gains 2,150.84, but one kilogram's error can cost 1,000.00 of that.
+- **Should a mix be suggested if it earns more in the same grade?** Here it isn't, since the spec
+  asks for a better grade. On the example's table, 10,000 kg each at 17% and 13% protein would gain
+  100.00, because Hard's bonus stops at 15%.
+- **Does the buyer state protein at a fixed moisture?** If so, a blend of wet and dry wheat could
+  miss a limit that it's shown to meet. Here a blend's readings are averages by weight, with no
+  correction for moisture.
 - **What is a better grade, if grades aren't a ladder?** Here it's another grade than the bin gets
   alone, at a higher price per tonne.
 - **Can deductions exceed the price?** Here they stop at a price of zero.
@@ -29,9 +39,7 @@
   that takes least from the first bin is suggested.
 - A price is rounded to the cent once, after all of its adjustments, and a payment once more. Half a
   cent goes up.
-- A blend takes at least a kilogram from each of two different bins. Its readings are averages by
-  weight, with no correction for moisture.
-- A mix that earns more without reaching a better grade isn't suggested.
+- A blend takes at least a kilogram from each of two different bins.
 - A suggestion has a "Careful" line if swapping one kilogram between its two wheats would change
   its grade, even if a bin has none to spare. A limit that's further off gets no such line.
 - The old estimator's ladder is the table's grades from the highest base price down.

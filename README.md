@@ -48,6 +48,9 @@ It earns 8,250.00, against 6,099.16 unblended.
 Careful: with 1 kg less of north in the load, it's Standard.
 ```
 
+The time grows with the load and the table. A truckload takes a moment, but 100,000 tonnes take
+several seconds on the example's table, and about a minute on 15 grades with six adjustments each.
+
 It exits with 1 for a bad file or a blend that can't be made, 2 for a wrong command line, and 3 if
 its output was lost.
 
@@ -96,12 +99,11 @@ mix the bins allow is in exactly one range, and that no other mix is in any.
 ## What's only tested
 - The old promise: the C estimator, the ladder and readings that it's given, and turning its answer
   into a grade and a price.
-- Reading the files and the command line, finding a bin by its name, and refusing to blend a bin
-  with itself.
+- Reading the files and the command line, telling names apart, finding a bin by its name, and
+  refusing to blend a bin with itself.
 - The printed reports: which values go in each row and sentence, the count of disappointments, the
-  "Careful" lines, and that neighboring ranges differ.
+  "Careful" lines, and that the ranges are in order and each differs from its neighbors.
 
 Both reports are compared, whole, with ones written from a slow model. Its generated tables have
 four grades, its readings are from 10% to 12%, and its blends weigh up to 600 kg. Beyond those there
-are only examples. test/largest.sh runs the heaviest blend, which takes a few seconds, since the
-time grows with the load.
+are only examples. test/largest.sh runs the heaviest blend on a table of two grades.
