@@ -1,27 +1,7 @@
 # Notes
 
 ## Open questions
-- **What exactly did the old estimator do?** The spec gives its two faults and no source, so it was
-  written here from those. It rounds to hundredths and then to tenths, finds a rung for each
-  reading separately, and quotes the base price of the lowest of the three. It gets the buyer's own
-  limits and base prices, so a difference never comes from stale numbers.
-- **How large is a blend?** The spec doesn't say. The farmer gives the size of the load, and every
-  way of filling it from the two bins is tried. Should smaller loads be tried too? On the example's
-  table, 5,000 kg at 14% protein and a large bin at 12% get no suggestion for 25,000 kg, though a
-  load of 10,500 kg would be Hard and gain 250.66.
-- **Should a suggestion keep a margin?** Here it's the mix that gains most, which is often right on
-  a limit. The README's example gains 2,150.84, but one kilogram's error can cost 1,000.00 of that.
-- **Should a mix be suggested if it earns more in the same grade?** Here it isn't, since the spec
-  asks for a better grade. On the example's table, 10,000 kg each at 17% and 13% protein would gain
-  100.00, because Hard's bonus stops at 15%.
-- **Does the buyer state protein at a fixed moisture?** If so, a blend of wet and dry wheat could
-  miss a limit that it's shown to meet. Here a blend's readings are averages by weight, with no
-  correction for moisture.
-- **What is a better grade, if grades aren't a ladder?** Here it's another grade than the bin gets
-  alone, at a higher price per tonne.
-- **Can deductions exceed the price?** Here they stop at a price of zero.
-- **What is rejected wheat worth?** Here it's nothing, since there's only one buyer. If it could be
-  sold elsewhere, the gain from blending it is overstated.
+None. The owner has settled the earlier ones, and they're among the rules below.
 
 ## Rules that must always hold
 1. My load gets a grade only if it meets every limit of that grade, including a protein ceiling.
@@ -33,8 +13,20 @@
    wheat unblended.
 6. I'm warned about every load and every mix for which the old estimator promises more than the
    buyer pays, and about no others.
+7. If the buyer's readings are within my margins, I'm never paid less than the safe price.
+8. If they're within my margins, a blend that was suggested with those margins earns more than the
+   unblended figure shown. No other qualifying mix has a greater safe gain.
+9. Margins of zero give the same grades, prices and suggestion as no margins.
 
 ## Other rules
+- The old estimator rounds to hundredths and then to tenths, finds a rung for each reading
+  separately, and quotes the base price of the lowest of the three. It gets the buyer's own limits
+  and base prices, so a difference never comes from stale numbers.
+- Only the load size that's asked for is tried, though a smaller load might gain.
+- A blend's readings are averages by weight. Protein isn't corrected for moisture.
+- A better grade is another grade than the bin gets alone, at a higher price per tonne. A mix that
+  only earns more in the same grade isn't suggested.
+- Deductions stop at a price of zero, and rejected wheat is worth nothing.
 - Of grades that pay the same, the first in the table wins. Of mixes that gain the same, the one
   that takes least from the first bin is suggested.
 - A price is rounded to the cent once, after all of its adjustments, and a payment once more. Half a
@@ -53,3 +45,16 @@
   invisible characters, or in how an accent is encoded. Capitals count.
 - So that sums can't overflow, a base price is at most 1,000,000, a rate at most 10,000 a point, and
   a grade has at most 100 bonuses and 100 deductions.
+- A margin is 0 to 5 percentage points. It's written as a reading is, so zeros at its end don't
+  count toward its four places. Giving any margin, even as 0, makes the others 0 if they're left out.
+- The buyer may find each reading anywhere within its margin of the exact value, ends included, but
+  not outside 0% to 100%. The three vary independently, and each is then rounded once.
+- A grade is safe if every such finding meets its limits. Its safe price is the lowest that it pays
+  for any of them. The safe grade has the highest safe price, even if that's 0.00, and a tie goes to
+  the first. If no single grade is safe, it's "(rejected)" at 0.00.
+- A load's "At risk" is its payment less its payment at the safe price, each rounded to the cent.
+- With margins, a mix qualifies if it upgrades a bin, and its safe grade and price upgrade a bin
+  too, which may be the other one. Its safe gain is its payment at the safe price, less what its
+  wheat earns unblended. The bins' own grades and prices never allow for margins.
+- With margins, the suggestion is the qualifying mix with the greatest safe gain above zero. Its
+  "Careful" lines are about its ordinary grade. A range also ends where its safe grade changes.
