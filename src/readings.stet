@@ -82,6 +82,48 @@ pub fn Roundings.round_blend(self, first: Readings, second: Readings, mix: Mix) 
   }
 }
 
+// How far the buyer's tester may be from a reading, in percentage points.
+pub type Margin = FourPlaces where 0 <= it <= 5
+
+pub data Margins { protein: Margin, moisture: Margin, undersized: Margin }
+
+// The lowest and highest rounded readings that the buyer may find. Each reading may also be any
+// rounded value between its two, whatever the other readings are.
+pub data Findings { low: Rounded, high: Rounded }
+
+pub fn Roundings.load_findings(self, load: Readings, margins: Margins) -> Findings {
+  @blend_findings(load, load, Mix { first_kg: 1, second_kg: 0 }, margins)
+}
+
+pub fn Roundings.blend_findings(
+  self,
+  first: Readings,
+  second: Readings,
+  mix: Mix,
+  margins: Margins,
+) -> Findings {
+  protein = @protein.round_ends(first.protein, second.protein, mix, margins.protein)
+  moisture = @moisture.round_ends(first.moisture, second.moisture, mix, margins.moisture)
+  undersized = @undersized.round_ends(first.undersized, second.undersized, mix, margins.undersized)
+  Findings {
+    low: Rounded { protein: protein.0, moisture: moisture.0, undersized: undersized.0 },
+    high: Rounded { protein: protein.1, moisture: moisture.1, undersized: undersized.1 },
+  }
+}
+
+// The margin goes around the exact average, so that each end is rounded only once.
+fn Rounding.round_ends(
+  self,
+  first: Percent,
+  second: Percent,
+  mix: Mix,
+  margin: Margin,
+) -> (Percent, Percent) {
+  (total, kg) = (mix.weighted_total(first, second), mix.kg())
+  reach = margin.units * kg
+  (@round(max(total - reach, 0), kg), @round(min(total + reach, 1_000_000 * kg), kg))
+}
+
 // The gap between two rounded values, in parts per million.
 table step_size(places: Places) -> Int {
   0 => 10_000

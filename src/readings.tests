@@ -38,3 +38,37 @@ test "agrees with the standard library" (reading: Percent, places: Places, mode:
   expect FourPlaces.units(reading.units).round(places, library_mode)
     == rounded(reading, places, mode)
 }
+
+fn all_to_tenths(mode: Mode) -> Roundings {
+  tenths = Rounding { places: 1, mode }
+  Roundings { protein: tenths, moisture: tenths, undersized: tenths }
+}
+
+fn all_at(reading: Percent) -> Readings {
+  Readings { protein: reading, moisture: reading, undersized: reading }
+}
+
+fn Findings.ends(self) -> List<(Percent, Percent)> {
+  Measure.all.map(measure => (@low.get(measure), @high.get(measure)))
+}
+
+test "each margin goes around its own unrounded reading, and includes its ends" {
+  margins = Margins { protein: 0.2, moisture: 0.1999, undersized: 0.2001 }
+  expect all_to_tenths(:half_up).load_findings(all_at(13.15), margins).ends()
+    == [(13, 13.4), (13, 13.3), (12.9, 13.4)]
+}
+
+test "the buyer finds nothing outside 0% to 100%" {
+  load = Readings { protein: 0.1, moisture: 99.9, undersized: 50 }
+  margins = Margins { protein: 5, moisture: 5, undersized: 5 }
+  expect all_to_tenths(each(Mode.all)).load_findings(load, margins).ends()
+    == [(0, 5.1), (94.9, 100), (45, 55)]
+}
+
+test "a blend's margins go around its exact average" {
+  // The average is 13.14995, which would be 13.15 if it were kept to four places on the way.
+  mix = Mix { first_kg: 500, second_kg: 500 }
+  margins = Margins { protein: 0.2, moisture: 0.1999, undersized: 0 }
+  expect all_to_tenths(:half_up).blend_findings(all_at(13.1499), all_at(13.15), mix, margins).ends()
+    == [(12.9, 13.3), (13, 13.3), (13.1, 13.1)]
+}
