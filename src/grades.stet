@@ -128,13 +128,25 @@ spec fn Adjustment.reading_in(self, readings: Rounded) -> Percent {
 fn Adjustment.amount(self, readings: Rounded) -> Parts {
   claim result == @exact_amount(readings)
 
-  value = readings.get(@reading)
+  @amount_at(readings.get(@reading))
+}
+
+fn Adjustment.amount_at(self, value: Percent) -> Parts {
   distance = match @side {
     :above => min(value, @to else 100).units - @from.units
     :below => @from.units - max(value, @to else 0).units
   }
 
   max(distance, 0) * @per_point.units
+}
+
+// What one reading adds to the base price or takes from it, in ten-thousandths of a cent.
+pub fn Grade.effect_of(self, measure: Measure, value: Percent) -> Int {
+  total_at(@bonuses, measure, value) - total_at(@deductions, measure, value)
+}
+
+fn total_at(adjustments: Adjustments, measure: Measure, value: Percent) -> Int {
+  adjustments.sum(item => if item.reading == measure { item.amount_at(value) } else { 0 })
 }
 
 // Adds everything up exactly, and then rounds to the nearest cent.

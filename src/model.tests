@@ -5,7 +5,7 @@ import ./comparison { Letdown }
 import ./grades { Adjustment, Grade, Limit, Money, Side, Table }
 import ./lots { Lot }
 import ./ranges
-import ./readings { FourPlaces, Measure, Percent, Readings, Rounding, Roundings }
+import ./readings { FourPlaces, Margins, Measure, Percent, Readings, Rounding, Roundings }
 
 // Everything is drawn from 10% to 12%, so that blends often cross limits.
 pub type Reading = Int where 0 <= it <= 20_000
@@ -40,7 +40,7 @@ fn limit(tenths: Int?) -> Percent {
   if tenths is some(n) { percent(n * 1000) } else { 100 }
 }
 
-fn DrawnAdjustment.build(self) -> Adjustment {
+pub fn DrawnAdjustment.build(self) -> Adjustment {
   end = if @side is :above { @from + @width } else { @from - @width }
   to: Percent? = if @width == 0 { none } else { limit(end) }
   Adjustment {
@@ -89,6 +89,17 @@ pub fn DrawnBlend.build(self) -> Blend {
   Blend(@table.build(), first, second, kg) catch _ { panic("they fill it") }
 }
 
+// In hundredths of the table's last place, so that the model can try every finding.
+pub type DrawnMargin = Int where 0 <= it <= 150
+
+pub fn margins_for(roundings: Roundings, drawn: [DrawnMargin; 3]) -> Margins {
+  margins = Measure.all.map(measure => {
+    FourPlaces.units((drawn[Int(measure)] * model_step(roundings.get(measure))).ceil_div(100))
+  })
+
+  Margins { protein: margins[0], moisture: margins[1], undersized: margins[2] }
+}
+
 // A part of a load, as its readings and its weight.
 pub type Part = (Readings, Int)
 
@@ -97,11 +108,16 @@ pub data Quote { grade: Size?, cents: Int }
 
 const rejected = Quote { grade: none, cents: 0 }
 
-fn model_reading(parts: [Part], rounding: Rounding, pick: fn(Readings) -> Percent) -> Int {
-  total = parts.sum(part => pick(part.0).units * part.1)
-  step = Int(10).pow(4 - rounding.places)
+fn model_step(rounding: Rounding) -> Int { Int(10).pow(4 - rounding.places) }
+
+fn model_round(total: Int, kg: Int, rounding: Rounding) -> Int {
+  step = model_step(rounding)
   mode = Round.from_name(rounding.mode.name) else panic("the modes have the library's names")
-  (total.mul_div(1, parts.sum(part => part.1) * step, mode) else panic("it fits")) * step
+  (total.mul_div(1, kg * step, mode) else panic("it fits")) * step
+}
+
+fn model_reading(parts: [Part], rounding: Rounding, pick: fn(Readings) -> Percent) -> Int {
+  model_round(parts.sum(part => pick(part.0).units * part.1), parts.sum(part => part.1), rounding)
 }
 
 fn model_adjustment(adjustment: Adjustment, readings: [Int; 3]) -> Int {
@@ -135,19 +151,70 @@ fn model_misses(grade: Grade, readings: [Int; 3]) -> List<Limit> {
   checks.filter(check => not check.1).map(check => check.0)
 }
 
-pub fn model_offer(table: Table, parts: [Part]) -> Quote {
-  readings = model_readings(table, parts)
+// Returns none if the readings miss a limit.
+fn model_price(grade: Grade, readings: [Int; 3]) -> Int? {
+  if not model_misses(grade, readings).is_empty() { return none }
+  var exact = grade.price.units * 10_000
+  for bonus in grade.bonuses { exact += model_adjustment(bonus, readings) }
+  for deduction in grade.deductions { exact -= model_adjustment(deduction, readings) }
+  max(exact, 0).mul_div(1, 10_000, :half_up) else panic("it fits")
+}
+
+fn best_quote(table: Table, price: fn(Grade) -> Int?) -> Quote {
   var met = List<Quote>()
   for at, grade in table.grades {
-    if not model_misses(grade, readings).is_empty() { continue }
-    var exact = grade.price.units * 10_000
-    for bonus in grade.bonuses { exact += model_adjustment(bonus, readings) }
-    for deduction in grade.deductions { exact -= model_adjustment(deduction, readings) }
-    cents = max(exact, 0).mul_div(1, 10_000, :half_up) else panic("it fits")
-    met.push(Quote { grade: at, cents })
+    if price(grade) is some(cents) { met.push(Quote { grade: at, cents }) }
   }
 
   met.sorted_by(offer => -offer.cents).first() else rejected
+}
+
+pub fn model_offer(table: Table, parts: [Part]) -> Quote {
+  readings = model_readings(table, parts)
+  best_quote(table, grade => model_price(grade, readings))
+}
+
+// Walks from one end of the margin to the other, in strides too short to pass a rounded value.
+fn model_found(
+  parts: [Part],
+  rounding: Rounding,
+  margin: Percent,
+  pick: fn(Readings) -> Percent,
+) -> List<Int> {
+  (total, kg) = (parts.sum(part => pick(part.0).units * part.1), parts.sum(part => part.1))
+  var found = List<Int>(), at = total - margin.units * kg
+  end = total + margin.units * kg
+  loop {
+    rounded = model_round(at.clamp(0, 1_000_000 * kg), kg, rounding)
+    if found.last() != rounded { found.push(rounded) }
+    if at == end { return found }
+    at = min(at + max(model_step(rounding) * kg / 2, 1), end)
+  }
+}
+
+// Returns every set of rounded readings that the buyer may find.
+fn model_findings(table: Table, parts: [Part], margins: Margins) -> List<[Int; 3]> {
+  rounding = table.rounding
+  proteins = model_found(parts, rounding.protein, margins.protein, wheat => wheat.protein)
+  moistures = model_found(parts, rounding.moisture, margins.moisture, wheat => wheat.moisture)
+  sizes = model_found(parts, rounding.undersized, margins.undersized, wheat => wheat.undersized)
+  var findings = List<[Int; 3]>()
+  for protein in proteins {
+    for moisture in moistures {
+      for undersized in sizes { findings.push([protein, moisture, undersized]) }
+    }
+  }
+
+  findings
+}
+
+pub fn model_safe_offer(table: Table, parts: [Part], margins: Margins) -> Quote {
+  findings = model_findings(table, parts, margins)
+  best_quote(table, grade => {
+    var prices = List<Int>()
+    for found in findings { prices.push(try model_price(grade, found)) }
+    prices.min()
+  })
 }
 
 fn twice_rounded(parts: [Part], pick: fn(Readings) -> Percent) -> Int {

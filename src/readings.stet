@@ -125,7 +125,7 @@ fn Rounding.round_ends(
 }
 
 // The gap between two rounded values, in parts per million.
-table step_size(places: Places) -> Int {
+pub table step_size(places: Places) -> Int {
   0 => 10_000
   1 => 1000
   2 => 100

@@ -1,10 +1,14 @@
 // A buyer's table and other values that the tests of several modules share.
 import ./grades { Adjustment, Grade, Table }
 import ./lots { Lot }
-import ./readings { Kg, Percent, Readings, Rounding, Roundings }
+import ./readings { Kg, Margin, Margins, Percent, Readings, Rounding, Roundings }
 
 pub fn wheat(protein: Percent, moisture: Percent = 11, undersized: Percent = 3) -> Readings {
   Readings { protein, moisture, undersized }
+}
+
+pub fn within(protein: Margin, moisture: Margin = 0, undersized: Margin = 0) -> Margins {
+  Margins { protein, moisture, undersized }
 }
 
 pub fn bin(kg: Kg, readings: Readings) -> Lot { Lot { name: "bin", kg, readings } }
