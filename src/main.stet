@@ -1,4 +1,4 @@
-// wheat loads TABLE LOADS
+// wheat loads TABLE LOADS [MARGINS]
 // wheat blend TABLE BINS FIRST SECOND --kg KG
 //
 // Reads the files, and prints the report that the command asks for.
@@ -11,11 +11,12 @@ import ./blends { Blend, LoadKg }
 import ./grades { Table }
 import ./lots { Lot }
 import ./names
+import ./readings { Margin, Margins }
 import ./report
 
 // Grades and prices wheat from a buyer's table, and shows where the old estimator would disappoint.
 type Command =
-  | loads(table: cli.File, loads: cli.File)  // grade each load
+  | loads(table: cli.File, loads: cli.File, MarginOptions)  // grade each load
   // try every way of filling a load from two bins
   | blend(table: cli.File, bins: cli.File, first: Text, second: Text, BlendOptions)
 
@@ -23,8 +24,26 @@ data BlendOptions {
   kg: LoadKg,  // the weight of the load to fill
 }
 
+data MarginOptions {
+  protein: Margin?,     // how far off the buyer's protein reading may be
+  moisture: Margin?,    // the same for moisture
+  undersized: Margin?,  // the same for undersized grain
+}
+
 Command is cli.Cli
 BlendOptions is cli.Cli { kg as "--kg KG" }
+
+MarginOptions is cli.Cli {
+  protein as "--protein-margin POINTS",
+  moisture as "--moisture-margin POINTS",
+  undersized as "--undersized-margin POINTS"
+}
+
+// Giving any margin, even as 0, asks for the safe grades.
+fn MarginOptions.margins(self) -> Margins? {
+  if @protein is none and @moisture is none and @undersized is none { return none }
+  Margins { protein: @protein else 0, moisture: @moisture else 0, undersized: @undersized else 0 }
+}
 
 type BadInput { message: Text }
 
@@ -71,7 +90,8 @@ fn choose_blend(table: Table, bins: [Lot], first: Str, second: Str, kg: LoadKg) 
 
 fn run(command: Command) -> Text {
   match command {
-    :loads(table, loads) => report.for_loads(read_table(table), read_lots(loads))
+    :loads(table, loads, given) =>
+      report.for_loads(read_table(table), read_lots(loads), given.margins())
     :blend(table, bins, first, second, options) =>
       report.for_blend(choose_blend(read_table(table), read_lots(bins), first, second, options.kg))
   }

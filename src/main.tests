@@ -139,3 +139,69 @@ test "a blend is made just when its names pick out two different bins, and it's 
     expect choose_blend(sample_table(), bins, first, second, 2) fails BadInput { .. }
   }
 }
+
+const usual_margins = "--protein-margin 0.2 --moisture-margin 0.2 --undersized-margin 0.5"
+const margin_loads_report: [u8] = embed "../test/margin_loads.out"
+
+test "with margins, each load has its safe grade, its safe price and what's at risk"
+    with scenarios {
+  with_examples(() => {
+    near_limits = """
+      on floor,10000,13.15,12,3
+      under floor,10000,13.1499,12,3
+      on ceiling,10000,11.3499,12,3
+      over ceiling,10000,11.35,12,3
+      damp,10000,10,13.85,3
+      small,10000,10,12,4.55
+      """
+
+    write_file("farm.csv", farm.utf8_lossy() + near_limits)
+    expect run_command("loads buyer.json farm.csv {usual_margins}")
+      == CommandResult { stdout: margin_loads_report.utf8_lossy() }
+  })
+}
+
+const awkward_buyer: [u8] = embed "../test/awkward.json"
+const awkward_loads_report: [u8] = embed "../test/awkward_loads.out"
+
+test "margins allow for dips, ties, each way of rounding and wheat astride grades" with scenarios {
+  with_examples(() => {
+    write_file("buyer.json", awkward_buyer)
+    write_file(
+      "farm.csv",
+      """
+        name,kg,protein,moisture,undersized
+        dip,10000,12.0,12,3
+        astride,10000,10.55,12,3
+        even,10000,11.25,12.8,3
+        past even,10000,11.25,12.8001,3
+        tie,10000,15,12,2
+        other,10000,15,12,2.6
+        bone dry,10000,15,0.1,0
+        """,
+    )
+    margins = "--protein-margin 0.25 --moisture-margin 0.25 --undersized-margin 0.5"
+    expect run_command("loads buyer.json farm.csv {margins}")
+      == CommandResult { stdout: awkward_loads_report.utf8_lossy() }
+  })
+}
+
+test "any one margin, even of 0, brings in the safe columns" with scenarios {
+  with_examples(() => {
+    option = "--{each("protein", "moisture", "undersized")}-margin"
+    expect run_command("loads buyer.json farm.csv {option} 0").stdout.lines().last()
+      == "At risk within the margins: 0.00."
+    expect run_command("loads buyer.json farm.csv {option} 5").exit_code == 0
+  })
+}
+
+test "a margin that isn't 0 to 5 with up to four places is a wrong command line" with scenarios {
+  with_examples(() => {
+    option = "--{each("protein", "moisture", "undersized")}-margin"
+    for margin in ["5.0001", "0.12345", "-0.0001", "0.2%", "some", ""] {
+      result = run_command("loads buyer.json farm.csv {option} {margin}")
+      expect (result.exit_code, result.stdout) == (2, "")
+      expect result.stderr.contains(option)
+    }
+  })
+}

@@ -5,10 +5,14 @@ import ./comparison { Letdown }
 import ./grades { Grade, Limit, Money, Offer, Table, payment, price_of, rejected_label }
 import ./lots { Lot }
 import ./ranges { MixRange }
-import ./readings { FourPlaces, Kg, Measure, Percent, Rounded, Roundings }
+import ./readings { FourPlaces, Kg, Margins, Measure, Percent, Rounded, Roundings }
+import ./safety { SafeTable }
 
-pub fn for_loads(table: Table, lots: [Lot]) -> Text {
-  var rows = List<List<Text>>(), letdowns = 0
+pub fn for_loads(table: Table, lots: [Lot], margins: Margins? = none) -> Text {
+  safe_table = margins.map(given => SafeTable(table, given))
+
+  // The total is in cents. Ten thousand of the dearest loads would overflow a Money.
+  var rows = List<List<Text>>(), letdowns = 0, total_at_risk: i128 = 0
   for lot in lots {
     readings = table.rounding.round_load(lot.readings)
     offer = table.best_offer(readings)
@@ -16,12 +20,26 @@ pub fn for_loads(table: Table, lots: [Lot]) -> Text {
     letdown = comparison.letdown(table, readings, promise)
     if letdown is not none { letdowns += 1 }
 
-    paid = money(payment(price_of(offer), lot.kg))
-    rows.push(lot_cells(table, lot) + [paid] + promise_cells(table, promise, letdown))
+    paid = payment(price_of(offer), lot.kg)
+    var cells = lot_cells(table, lot) + [money(paid)]
+    if safe_table is some(safe) {
+      safe_offer = safe.offer_for_load(lot.readings)
+      at_risk = paid - payment(price_of(safe_offer), lot.kg)
+      total_at_risk += at_risk.units
+      cells += [grade_name(table, safe_offer?.grade), money(price_of(safe_offer)), money(at_risk)]
+    }
+
+    rows.push(cells + promise_cells(table, promise, letdown))
   }
 
-  columns = lot_columns("Load") + [("Payment", :right)] + promise_columns
-  format_table(columns, rows) + tally(letdowns, lots.size.with_noun("load", "loads"))
+  var columns = lot_columns("Load") + [("Payment", :right)]
+  var summary = tally(letdowns, lots.size.with_noun("load", "loads"))
+  if margins is not none {
+    columns += safe_columns + [("At risk", :right)]
+    summary.add("At risk within the margins: {large_money(total_at_risk)}.\n")
+  }
+
+  format_table(columns + promise_columns, rows) + summary
 }
 
 pub fn for_blend(blend: Blend) -> Text {
@@ -130,6 +148,8 @@ fn lot_cells(table: Table, lot: Lot) -> List<Text> {
   cells + [grade_name(table, offer?.grade), money(price_of(offer))]
 }
 
+const safe_columns: List<Column> = [("Safe grade", :left), ("Safe price", :right)]
+
 const promise_columns: List<Column> = [
   ("Old grade", :left),
   ("Old price", :right),
@@ -180,3 +200,7 @@ fn reading_text(roundings: Roundings, readings: Rounded, measure: Measure) -> Te
 fn percent(value: Percent) -> Text { value.text().without_trailing_zeros() + "%" }
 
 fn money(amount: Money) -> Text { amount.text().with_commas() }
+
+fn large_money(cents: i128) -> Text {
+  "{(cents / 100).text().with_commas()}.{Int(cents % 100).zero_pad(2)}"
+}

@@ -1,7 +1,8 @@
 // Compares what's printed with a report that's written from the slow model. Nothing here calls the
 // helpers of report.stet.
-import ./samples { table_of, wheat }
-import ./model { DrawnBin, DrawnBlend, DrawnTable, Part, Quote }
+import ./grades { Adjustment }
+import ./samples { table_of, wheat, within }
+import ./model { DrawnBin, DrawnBlend, DrawnMargin, DrawnTable, Part, Quote }
 
 fn cents_text(cents: Int) -> Text { "{(cents / 100).with_commas()}.{(cents % 100).zero_pad(2)}" }
 
@@ -65,27 +66,61 @@ fn expected_tally(letdowns: Int, total: Int, one: Str, many: Str) -> Text {
   "\nThe old estimate disappoints on {letdowns.with_commas()} of {total.with_commas()} {noun}.\n"
 }
 
-fn expected_for_loads(table: Table, loads: [Lot]) -> Text {
+fn expected_risk(table: Table, load: Lot, margins: Margins) -> Int {
+  safe = model.model_safe_offer(table, [(load.readings, 1)], margins)
+  cents = model.model_offer(table, [(load.readings, 1)]).cents
+  model.model_payment(cents, load.kg) - model.model_payment(safe.cents, load.kg)
+}
+
+fn expected_safe_cells(table: Table, load: Lot, given: Margins?) -> List<Text> {
+  margins = given else return []
+  safe = model.model_safe_offer(table, [(load.readings, 1)], margins)
+  [
+    expected_name(table, safe),
+    cents_text(safe.cents),
+    cents_text(expected_risk(table, load, margins)),
+  ]
+}
+
+fn expected_for_loads(table: Table, loads: [Lot], given: Margins?) -> Text {
   rows = loads.map(load => {
     cents = model.model_offer(table, [(load.readings, 1)]).cents
     expected_lot_cells(table, load)
       + [cents_text(model.model_payment(cents, load.kg))]
+      + expected_safe_cells(table, load, given)
       + expected_old_cells(table, [(load.readings, 1)])
   })
 
-  titles = "Load,kg,Protein,Moisture,Undersized,Grade,Price,Payment,Old grade,Old price,Disappoints"
+  (start, end) =
+    ("Load,kg,Protein,Moisture,Undersized,Grade,Price,Payment", "Old grade,Old price,Disappoints")
   letdowns = loads.count(load => model.model_letdown(table, [(load.readings, 1)]) is not none)
-  laid_out(titles, "lrrrrlrrlrl", rows) + expected_tally(letdowns, loads.size, "load", "loads")
+  count = expected_tally(letdowns, loads.size, "load", "loads")
+  margins = given else return laid_out("{start},{end}", "lrrrrlrrlrl", rows) + count
+  total = loads.sum(load => expected_risk(table, load, margins))
+  laid_out("{start},Safe grade,Safe price,At risk,{end}", "lrrrrlrrlrrlrl", rows)
+    + "{count}At risk within the margins: {cents_text(total)}.\n"
 }
 
 test "the report on loads agrees with the model" (
   drawn_table: DrawnTable,
   drawn: List<(DrawnBin, Kg)>,
+  drawn_margins: [DrawnMargin; 3],
 ) {
   table = drawn_table.build()
   loads =
     List.filled_by(drawn.size, at => Lot { ..drawn[at].0.build("load {at}"), kg: drawn[at].1 })
-  expect for_loads(table, loads) == expected_for_loads(table, loads)
+  expect for_loads(table, loads) == expected_for_loads(table, loads, none)
+  margins = model.margins_for(table.rounding, drawn_margins)
+  expect for_loads(table, loads, margins) == expected_for_loads(table, loads, margins)
+}
+
+test "the total at risk may be more cents than an Int holds" {
+  bonus = Adjustment { reading: :protein, side: :above, from: 0, to: none, per_point: 10_000 }
+  bonuses = List.filled(100, bonus)
+  table = table_of([Grade { name: "Gold", price: 1_000_000, min_protein: 100, bonuses }])
+  loads = List.filled(10_000, Lot { name: "a", kg: 100_000_000, readings: wheat(100) })
+  expect for_loads(table, loads, within(1)).lines().last()
+    == "At risk within the margins: 101,000,000,000,000,000.00."
 }
 
 // Returns a mix's grade, the bins that it upgrades, and its old answer. A row is a run of mixes
