@@ -4,7 +4,8 @@
 // ceilings and adjustments the price can rise and fall anywhere between the two ends.
 import ./grades { Money, Offer, Table, payment, price_of }
 import ./lots { Lot }
-import ./readings { Kg, Mix, Rounded }
+import ./readings { Kg, Margins, Mix, Rounded }
+import ./safety { SafeTable }
 
 // It takes a kilogram from each bin to make a blend.
 pub type LoadKg = Kg where it >= 2
@@ -16,14 +17,22 @@ pub type Blend {
   pub readonly kg: LoadKg,
   pub readonly first_offer: Offer?,
   pub readonly second_offer: Offer?,
+  pub readonly safe_table: SafeTable?,  // It's none if the farmer gave no margins.
 }
   claim @first.kg > 0 and @second.kg > 0 and @first.kg + @second.kg >= @kg
   claim @first_offer == @table.best_offer(@table.rounding.round_load(@first.readings))
   claim @second_offer == @table.best_offer(@table.rounding.round_load(@second.readings))
+  claim if @safe_table is some(safe) { safe.table == @table }
 
 pub type Refusal = empty_bin(Text) | not_enough_wheat(Int)
 
-pub fn Blend.new(table: Table, first: Lot, second: Lot, kg: LoadKg) -> Blend {
+pub fn Blend.new(
+  table: Table,
+  first: Lot,
+  second: Lot,
+  kg: LoadKg,
+  margins: Margins? = none,
+) -> Blend {
   claim succeeds == (first.kg > 0 and second.kg > 0 and first.kg + second.kg >= kg)
   claim if succeeds {
     result.table == table and result.first == first and result.second == second and result.kg == kg
@@ -34,7 +43,8 @@ pub fn Blend.new(table: Table, first: Lot, second: Lot, kg: LoadKg) -> Blend {
   if first.kg + second.kg < kg { fail Refusal.not_enough_wheat(first.kg + second.kg) }
   first_offer = table.offer_for_load(first.readings)
   second_offer = table.offer_for_load(second.readings)
-  Blend { table, first, second, kg, first_offer, second_offer }
+  safe_table = margins.map(given => SafeTable(table, given))
+  Blend { table, first, second, kg, first_offer, second_offer, safe_table }
 }
 
 // The least and the most that the first bin can give.
@@ -97,6 +107,13 @@ pub fn Blend.offer_at(self, first_kg: Int) -> Offer? {
   claim result == @table.best_offer(@true_readings(first_kg))
 
   @table.best_offer(@readings_at(first_kg))
+}
+
+// Returns none if there are no margins, as well as if no grade is safe.
+pub fn Blend.safe_offer_at(self, first_kg: Int) -> Offer? {
+  require 0 <= first_kg <= @kg
+
+  (try @safe_table).offer_for_blend(@first.readings, @second.readings, @mix(first_kg))
 }
 
 // Grades have no order, so a better one is another grade at a higher price.

@@ -83,10 +83,10 @@ pub fn DrawnBin.build(self, name: Str) -> Lot {
 
 pub data DrawnBlend { table: DrawnTable, bins: [DrawnBin; 2], left_over: BinKg }
 
-pub fn DrawnBlend.build(self) -> Blend {
+pub fn DrawnBlend.build(self, margins: Margins? = none) -> Blend {
   (first, second) = (@bins[0].build("east"), @bins[1].build("west"))
   kg = max(first.kg + second.kg + 1 - @left_over, 2)
-  Blend(@table.build(), first, second, kg) catch _ { panic("they fill it") }
+  Blend(@table.build(), first, second, kg, margins) catch _ { panic("they fill it") }
 }
 
 // In hundredths of the table's last place, so that the model can try every finding.

@@ -9,6 +9,7 @@ pub data Outcome {
   grade: Size?,
   upgrades_first: Bool,
   upgrades_second: Bool,
+  safe_grade: Size?,
   promise: Offer?,
   letdown: Letdown?,
 }
@@ -20,6 +21,8 @@ pub data MixRange {
   outcome: Outcome,
   lowest_price: Price,
   highest_price: Price,
+  lowest_safe_price: Price,
+  highest_safe_price: Price,
 }
 
 pub fn compare(blend: Blend) -> List<MixRange> {
@@ -121,6 +124,8 @@ fn split_run(blend: Blend, run: PromisedRun) -> List<MixRange> {
       open.most = first_kg
       open.lowest_price = min(open.lowest_price, next.lowest_price)
       open.highest_price = max(open.highest_price, next.highest_price)
+      open.lowest_safe_price = min(open.lowest_safe_price, next.lowest_safe_price)
+      open.highest_safe_price = max(open.highest_safe_price, next.highest_safe_price)
     } else {
       ranges.push(open)
       open = next
@@ -138,14 +143,24 @@ fn single_mix(blend: Blend, first_kg: Kg, promise: Offer?) -> MixRange {
 
   readings = blend.readings_at(first_kg)
   offer = blend.table.best_offer(readings)
+  safe_offer = blend.safe_offer_at(first_kg)
   outcome = Outcome {
     grade: offer?.grade,
     upgrades_first: is_better_grade(offer, blend.first_offer),
     upgrades_second: is_better_grade(offer, blend.second_offer),
+    safe_grade: safe_offer?.grade,
     promise,
     letdown: comparison.letdown(blend.table, readings, promise),
   }
 
-  price = price_of(offer)
-  MixRange { least: first_kg, most: first_kg, outcome, lowest_price: price, highest_price: price }
+  (price, safe_price) = (price_of(offer), price_of(safe_offer))
+  MixRange {
+    least: first_kg,
+    most: first_kg,
+    outcome,
+    lowest_price: price,
+    highest_price: price,
+    lowest_safe_price: safe_price,
+    highest_safe_price: safe_price,
+  }
 }

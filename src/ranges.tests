@@ -2,7 +2,7 @@ import sim
 import tasks
 import ./old_estimator { OldEstimator, Run }
 import ./readings { Readings }
-import ./samples { bin, feed, hard, noodle, sample_table, standard, wheat }
+import ./samples { bin, feed, hard, noodle, sample_table, standard, wheat, within }
 
 fn ranges_of(first: Readings, second: Readings) -> List<MixRange> {
   compare(Blend(sample_table(), bin(1000, first), bin(1000, second), 1000))
@@ -41,6 +41,14 @@ test "a range says which bins it upgrades" {
   expect upgrades.first() == (feed, false, false)
   expect upgrades.has((noodle, true, true))
   expect upgrades.last() == (standard, false, true)
+}
+
+test "a range ends where its safe grade changes, and has the span of its safe prices" {
+  blend = Blend(sample_table(), bin(1000, wheat(14)), bin(1000, wheat(13)), 1000, within(0.3))
+  [risky, safe] = compare(blend) else panic("every mix is Hard")
+  expect (risky.most, risky.outcome.safe_grade) == (249, standard)
+  expect (safe.outcome.safe_grade, safe.lowest_safe_price, safe.highest_safe_price)
+    == (hard, 340, 343.50)
 }
 
 // Stands in for C code that has gone wrong.

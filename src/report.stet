@@ -53,13 +53,15 @@ pub fn for_blend(blend: Blend) -> Text {
 
 fn ranges_text(blend: Blend) -> Text {
   mix_ranges = ranges.compare(blend)
-  columns: List<Column> = [
+  var columns: List<Column> = [
     ("kg of {blend.first.name}", :right),
     ("kg of {blend.second.name}", :right),
     ("Grade", :left),
     ("Price", :right),
     ("Upgrades", :left),
   ]
+
+  if blend.safe_table is not none { columns += safe_columns }
 
   var letdowns: Kg = 0
   for range in mix_ranges {
@@ -82,13 +84,18 @@ fn range_cells(blend: Blend, range: MixRange) -> List<Text> {
   if outcome.upgrades_first { upgraded.push(blend.first.name) }
   if outcome.upgrades_second { upgraded.push(blend.second.name) }
 
-  cells: List<Text> = [
+  var cells: List<Text> = [
     span(range.least.with_commas(), range.most.with_commas()),
     span((blend.kg - range.least).with_commas(), (blend.kg - range.most).with_commas()),
     grade_name(blend.table, outcome.grade),
     span(money(range.lowest_price), money(range.highest_price)),
     upgraded.join(", "),
   ]
+
+  if blend.safe_table is not none {
+    cells.push(grade_name(blend.table, outcome.safe_grade))
+    cells.push(span(money(range.lowest_safe_price), money(range.highest_safe_price)))
+  }
 
   cells + promise_cells(blend.table, outcome.promise, outcome.letdown)
 }

@@ -123,9 +123,13 @@ test "the total at risk may be more cents than an Int holds" {
     == "At risk within the margins: 101,000,000,000,000,000.00."
 }
 
-// Returns a mix's grade, the bins that it upgrades, and its old answer. A row is a run of mixes
-// that have all of these in common.
-fn expected_outcome(blend: Blend, first_kg: Int) -> (Text, Text, List<Text>) {
+// Returns a mix's grade, the bins that it upgrades, its old answer and any safe grade. A row is a
+// run of mixes that have all of these in common.
+fn expected_outcome(
+  blend: Blend,
+  first_kg: Int,
+  given: Margins?,
+) -> (Text, Text, List<Text>, Text?) {
   parts = model.parts_of(blend, first_kg)
   upgraded: Text = match model.model_upgrades(blend, first_kg) {
     [true, true] => "east, west"
@@ -135,20 +139,22 @@ fn expected_outcome(blend: Blend, first_kg: Int) -> (Text, Text, List<Text>) {
   }
 
   grade = expected_name(blend.table, model.model_offer(blend.table, parts))
-  (grade, upgraded, expected_old_cells(blend.table, parts))
+  safe = given.map(margins => model.model_safe_offer(blend.table, parts, margins))
+  safe_grade = safe.map(quote => expected_name(blend.table, quote))
+  (grade, upgraded, expected_old_cells(blend.table, parts), safe_grade)
 }
 
 fn expected_span(from: Int, to: Int, show: fn(Int) -> Text) -> Text {
   if from == to { show(from) } else { "{show(from)} to {show(to)}" }
 }
 
-fn expected_row(blend: Blend, mixes: [Int]) -> List<Text> {
+fn expected_row(blend: Blend, mixes: [Int], given: Margins?) -> List<Text> {
   (least, most) = (mixes[0], mixes[mixes.size - 1])
-  (grade, upgraded, old_cells) = expected_outcome(blend, least)
+  (grade, upgraded, old_cells, safe_grade) = expected_outcome(blend, least, given)
   prices = mixes
     .map(first_kg => model.model_offer(blend.table, model.parts_of(blend, first_kg)).cents)
     .sorted()
-  cells: List<Text> = [
+  var cells: List<Text> = [
     expected_span(least, most, kg => kg.with_commas()),
     expected_span(blend.kg - least, blend.kg - most, kg => kg.with_commas()),
     grade,
@@ -156,19 +162,33 @@ fn expected_row(blend: Blend, mixes: [Int]) -> List<Text> {
     upgraded,
   ]
 
+  if given is some(margins) and safe_grade is some(name) {
+    safe = mixes
+      .map(kg => model.model_safe_offer(blend.table, model.parts_of(blend, kg), margins).cents)
+      .sorted()
+    cells += [name, expected_span(safe[0], safe[safe.size - 1], cents_text)]
+  }
+
   cells + old_cells
 }
 
-fn expected_ranges(blend: Blend) -> Text {
+fn expected_ranges(blend: Blend, given: Margins?) -> Text {
   mixes = model.model_mixes(blend)
   rows = mixes
-    .chunks_by(first_kg => expected_outcome(blend, first_kg))
-    .map(run => expected_row(blend, run))
+    .chunks_by(first_kg => expected_outcome(blend, first_kg, given))
+    .map(run => expected_row(blend, run, given))
   letdowns = mixes.count(
     first_kg => model.model_letdown(blend.table, model.parts_of(blend, first_kg)) is not none
   )
-  titles = "kg of east,kg of west,Grade,Price,Upgrades,Old grade,Old price,Disappoints"
-  laid_out(titles, "rrlrllrl", rows) + expected_tally(letdowns, mixes.size, "mix", "mixes")
+  (safe_titles, safe_sides) = if given is none {
+    ("", "")
+  } else {
+    ("Safe grade,Safe price,", "lr")
+  }
+
+  titles = "kg of east,kg of west,Grade,Price,Upgrades,{safe_titles}Old grade,Old price,Disappoints"
+  laid_out(titles, "rrlrl{safe_sides}lrl", rows)
+    + expected_tally(letdowns, mixes.size, "mix", "mixes")
 }
 
 // The risk depends only on what's in the load, and not on what's left in the bins.
@@ -187,7 +207,7 @@ fn expected_suggestion(blend: Blend) -> Text {
     else return "No mix both reaches a better grade and earns more than its wheat would unblended.\n"
 
   parts = model.parts_of(blend, first_kg)
-  grade = expected_outcome(blend, first_kg).0
+  grade = expected_outcome(blend, first_kg, none).0
   shown = expected_readings(blend.table, parts)
   blended = cents_text(model.model_earnings(blend.table, parts))
   apart = cents_text(model.model_earnings_apart(blend.table, parts))
@@ -204,12 +224,21 @@ fn expected_for_blend(blend: Blend) -> Text {
     expected_lot_cells(blend.table, blend.second),
   ])
 
-  "{bins}\n{expected_ranges(blend)}\n{expected_suggestion(blend)}"
+  "{bins}\n{expected_ranges(blend, none)}\n{expected_suggestion(blend)}"
 }
 
 test "the report on a blend agrees with the model" (drawn: DrawnBlend) {
   blend = drawn.build()
   expect for_blend(blend) == expected_for_blend(blend)
+}
+
+test "the ranges with margins agree with the model" (
+  drawn: DrawnBlend,
+  drawn_margins: [DrawnMargin; 3],
+) {
+  margins = model.margins_for(drawn.table.rounding, drawn_margins)
+  blend = drawn.build(margins)
+  expect ranges_text(blend) == expected_ranges(blend, margins)
 }
 
 // Generated tables have no band that's one kilogram wide, and no limit finer than a tenth.
