@@ -47,6 +47,8 @@ pub fn Blend.new(
   Blend { table, first, second, kg, first_offer, second_offer, safe_table }
 }
 
+pub fn Blend.without_margins(self) -> Blend { Blend { ..self, safe_table: none } }
+
 // The least and the most that the first bin can give.
 pub fn Blend.least(self) -> Kg { max(1, @kg - @second.kg) }
 pub fn Blend.most(self) -> Kg { min(@first.kg, @kg - 1) }
@@ -133,11 +135,13 @@ pub fn Blend.payment_apart(self, mix: Mix) -> Money {
 }
 
 // Returns what a mix earns beyond selling its wheat apart, or 0 if it reaches no better grade.
-fn Blend.gain_at(self, first_kg: Int) -> Money {
+// With margins it counts only the safe price, and the safe grade has to be a better one too.
+pub fn Blend.gain_at(self, first_kg: Int) -> Money {
   require 0 <= first_kg <= @kg
   claim result.units == (@true_gain(first_kg) else 0)
 
-  offer = @offer_at(first_kg)
+  var offer = @offer_at(first_kg)
+  if @safe_table is not none and @upgrades_a_bin(offer) { offer = @safe_offer_at(first_kg) }
   if not @upgrades_a_bin(offer) { return 0 }
   payment(price_of(offer), @kg) - @payment_apart(@mix(first_kg))
 }

@@ -1,5 +1,6 @@
+import ./grades { Adjustment, Grade }
 import ./readings { Readings }
-import ./samples { bin, feed, hard, noodle, sample_table, standard, wheat }
+import ./samples { bin, feed, hard, noodle, sample_table, standard, table_of, wheat, within }
 
 fn blend_of(first: Readings, second: Readings) -> Blend {
   Blend(sample_table(), bin(1000, first), bin(1000, second), 1000) catch _ { panic("they fill it") }
@@ -48,6 +49,38 @@ test "a better grade for one bin isn't suggested if the other loses more" {
 test "dry wheat can carry rejected wheat into a grade" {
   expect blend_of(wheat(8, moisture: 12), wheat(8, moisture: 16)).suggest()
     == Mix { first_kg: 488, second_kg: 512 }
+}
+
+test "with margins, the suggestion uses enough of the better wheat to be safe" {
+  blend = Blend(sample_table(), bin(1000, wheat(14)), bin(1000, wheat(12)), 1000, within(0.2))
+  expect blend.suggest() == Mix { first_kg: 575, second_kg: 425 }
+  expect blend.without_margins().suggest() == Mix { first_kg: 475, second_kg: 525 }
+}
+
+// Both bins are Mill, and each is docked for one fault. Half and half, they're docked for neither.
+fn docked_bins(other: Grade) -> Blend {
+  deductions = [
+    Adjustment { reading: :moisture, side: :above, from: 12, to: none, per_point: 20 },
+    Adjustment { reading: :undersized, side: :above, from: 4, to: none, per_point: 20 },
+  ]
+
+  table = table_of([Grade { name: "Mill", price: 300, deductions }, other])
+  (damp, small) = (wheat(12, moisture: 14, undersized: 2), wheat(12, moisture: 10, undersized: 6))
+  Blend(table, bin(500, damp), bin(500, small), 1000, within(0, moisture: 0.5)) catch _ {
+    panic("they fill it")
+  }
+}
+
+test "a mix isn't suggested if only its grade, or only its safe grade, is an upgrade" {
+  risky = docked_bins(Grade { name: "Dry", price: 320, max_moisture: 12, max_undersized: 4 })
+  expect (risky.offer_at(500)?.grade, risky.safe_offer_at(500))
+    == (1, Offer { grade: 0, price: 290 })
+  expect risky.suggest() is none
+
+  cheap = docked_bins(Grade { name: "Fair", price: 295, max_moisture: 13, max_undersized: 5 })
+  expect (cheap.offer_at(500)?.grade, cheap.safe_offer_at(500))
+    == (0, Offer { grade: 1, price: 295 })
+  expect cheap.suggest() is none
 }
 
 test "bins that can't fill the load are refused" {

@@ -1,5 +1,5 @@
 // wheat loads TABLE LOADS [MARGINS]
-// wheat blend TABLE BINS FIRST SECOND --kg KG
+// wheat blend TABLE BINS FIRST SECOND --kg KG [MARGINS]
 //
 // Reads the files, and prints the report that the command asks for.
 must only panic explicitly
@@ -18,7 +18,7 @@ import ./report
 type Command =
   | loads(table: cli.File, loads: cli.File, MarginOptions)  // grade each load
   // try every way of filling a load from two bins
-  | blend(table: cli.File, bins: cli.File, first: Text, second: Text, BlendOptions)
+  | blend(table: cli.File, bins: cli.File, first: Text, second: Text, BlendOptions, MarginOptions)
 
 data BlendOptions {
   kg: LoadKg,  // the weight of the load to fill
@@ -70,7 +70,14 @@ fn find_bin(bins: [Lot], name: Str) -> Lot {
   }
 }
 
-fn choose_blend(table: Table, bins: [Lot], first: Str, second: Str, kg: LoadKg) -> Blend {
+fn choose_blend(
+  table: Table,
+  bins: [Lot],
+  first: Str,
+  second: Str,
+  kg: LoadKg,
+  margins: Margins? = none,
+) -> Blend {
   (first_bin, second_bin) = (find_bin(bins, first), find_bin(bins, second))
 
   // Otherwise that bin's wheat would be counted twice.
@@ -78,7 +85,7 @@ fn choose_blend(table: Table, bins: [Lot], first: Str, second: Str, kg: LoadKg) 
     fail BadInput { message: "a blend needs two different bins" }
   }
 
-  Blend(table, first_bin, second_bin, kg) catch blends.Refusal(refusal) {
+  Blend(table, first_bin, second_bin, kg, margins) catch blends.Refusal(refusal) {
     message = match refusal {
       :empty_bin(name) => "the bin {name} is empty"
       :not_enough_wheat(held) => "the two bins hold only {held.with_commas()} kg"
@@ -92,8 +99,9 @@ fn run(command: Command) -> Text {
   match command {
     :loads(table, loads, given) =>
       report.for_loads(read_table(table), read_lots(loads), given.margins())
-    :blend(table, bins, first, second, options) =>
-      report.for_blend(choose_blend(read_table(table), read_lots(bins), first, second, options.kg))
+    :blend(table, bins, first, second, options, given) => report.for_blend(
+      choose_blend(read_table(table), read_lots(bins), first, second, options.kg, given.margins())
+    )
   }
 }
 

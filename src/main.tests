@@ -198,10 +198,64 @@ test "any one margin, even of 0, brings in the safe columns" with scenarios {
 test "a margin that isn't 0 to 5 with up to four places is a wrong command line" with scenarios {
   with_examples(() => {
     option = "--{each("protein", "moisture", "undersized")}-margin"
+    command = each("loads buyer.json farm.csv", "blend buyer.json farm.csv north south --kg 25000")
     for margin in ["5.0001", "0.12345", "-0.0001", "0.2%", "some", ""] {
-      result = run_command("loads buyer.json farm.csv {option} {margin}")
+      result = run_command("{command} {option} {margin}")
       expect (result.exit_code, result.stdout) == (2, "")
       expect result.stderr.contains(option)
     }
+  })
+}
+
+const margin_blend_report: [u8] = embed "../test/margin_blend.out"
+
+test "with margins, a blend has safe grades, a safe suggestion and its cost" with scenarios {
+  with_examples(() => {
+    expect run_blend("north south --kg 25000 {usual_margins}")
+      == CommandResult { stdout: margin_blend_report.utf8_lossy() }
+  })
+}
+
+const zero_margin_blend_report: [u8] = embed "../test/zero_margin_blend.out"
+
+test "margins of zero give the same suggestion, with its caution" with scenarios {
+  with_examples(() => {
+    expect run_blend("north south --kg 25000 --moisture-margin 0")
+      == CommandResult { stdout: zero_margin_blend_report.utf8_lossy() }
+  })
+}
+
+const unsafe_blend_report: [u8] = embed "../test/unsafe_blend.out"
+
+test "if no mix is safe, the report still says what the best one would gain" with scenarios {
+  with_examples(() => {
+    write_file("farm.csv", farm.utf8_lossy() + "high,10000,13.9,12,3\nlow,10000,12,12,3\n")
+    expect run_blend("high low --kg 20000 --protein-margin 0.1")
+      == CommandResult { stdout: unsafe_blend_report.utf8_lossy() }
+    expect run_blend("north ridge --kg 40000 --protein-margin 0.1").stdout.lines().last()
+      == "No mix safely reaches a better grade and earns more than its wheat would unblended."
+  })
+}
+
+const crossed_blend_report: [u8] = embed "../test/crossed_blend.out"
+
+test "a mix's grade may upgrade one bin, and its safe grade the other" with scenarios {
+  with_examples(() => {
+    write_file(
+      "buyer.json",
+      """
+        \{"rounding": \{"protein": \{"places": 1, "mode": "half_up"},
+                       "moisture": \{"places": 1, "mode": "half_up"},
+                       "undersized": \{"places": 1, "mode": "half_up"}},
+         "grades": [
+           \{"name": "Mill", "price": 300, "min_protein": 11, "max_moisture": 13,
+            "bonuses": [\{"reading": "protein", "side": "above", "from": 11, "per_point": 40}],
+            "deductions": [\{"reading": "moisture", "side": "above", "from": 12, "per_point": 40}]},
+           \{"name": "Prime", "price": 310, "min_protein": 12, "max_moisture": 14}]}
+        """,
+    )
+    write_file("farm.csv", farm.utf8_lossy() + "dry,600,11.0,10,3\nwet,1000,13.0,13.9,3\n")
+    expect run_blend("dry wet --kg 1000 --moisture-margin 1")
+      == CommandResult { stdout: crossed_blend_report.utf8_lossy() }
   })
 }

@@ -299,6 +299,20 @@ pub fn model_suggestion(blend: Blend) -> Int? {
   best
 }
 
+pub fn model_safe_suggestion(blend: Blend, margins: Margins) -> Int? {
+  var best: Int? = none, best_gain = 0
+  for first_kg in model_mixes(blend) {
+    if not model_upgrades(blend, first_kg).has(true) { continue }
+    parts = parts_of(blend, first_kg)
+    safe = model_safe_offer(blend.table, parts, margins)
+    if not parts.any(part => beats(safe, model_offer(blend.table, [part]))) { continue }
+    gain = model_payment(safe.cents, blend.kg) - model_earnings_apart(blend.table, parts)
+    if gain > best_gain { (best, best_gain) = (first_kg, gain) }
+  }
+
+  best
+}
+
 test "ranges and suggestions agree with the model" (drawn: DrawnBlend) {
   blend = drawn.build()
   var seen = List<Int>()

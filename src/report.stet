@@ -5,7 +5,7 @@ import ./comparison { Letdown }
 import ./grades { Grade, Limit, Money, Offer, Table, payment, price_of, rejected_label }
 import ./lots { Lot }
 import ./ranges { MixRange }
-import ./readings { FourPlaces, Kg, Margins, Measure, Percent, Rounded, Roundings }
+import ./readings { FourPlaces, Kg, Margins, Measure, Mix, Percent, Rounded, Roundings }
 import ./safety { SafeTable }
 
 pub fn for_loads(table: Table, lots: [Lot], margins: Margins? = none) -> Text {
@@ -105,8 +105,33 @@ fn span(from: Str, to: Str) -> Text {
 }
 
 fn suggestion_text(blend: Blend) -> Text {
+  if blend.safe_table is not none {
+    return safe_suggestion_text(blend) + caution_cost_text(blend)
+  }
+
   mix = blend.suggest()
     else return "No mix both reaches a better grade and earns more than its wheat would unblended.\n"
+
+  mix_text(blend, mix)
+}
+
+fn safe_suggestion_text(blend: Blend) -> Text {
+  mix = blend.suggest()
+    else return "No mix safely reaches a better grade and earns more than its wheat would unblended.\n"
+
+  offer = blend.safe_offer_at(mix.first_kg)
+  (grade, paid) = (grade_name(blend.table, offer?.grade), money(payment(price_of(offer), blend.kg)))
+  mix_text(blend, mix) + "Within the margins it's safe as {grade}, and earns at least {paid}.\n"
+}
+
+fn caution_cost_text(blend: Blend) -> Text {
+  plain = blend.without_margins()
+  mix = plain.suggest() else return ""
+  "With no margins, the best mix gains {money(plain.gain_at(mix.first_kg))}.\n"
+}
+
+fn mix_text(blend: Blend, mix: Mix) -> Text {
+  require 0 < mix.first_kg < blend.kg
 
   readings = blend.readings_at(mix.first_kg)
   offer = blend.offer_at(mix.first_kg)

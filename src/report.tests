@@ -206,6 +206,24 @@ fn expected_suggestion(blend: Blend) -> Text {
   first_kg = model.model_suggestion(blend)
     else return "No mix both reaches a better grade and earns more than its wheat would unblended.\n"
 
+  expected_mix(blend, first_kg)
+}
+
+fn expected_safe_suggestion(blend: Blend, margins: Margins) -> Text {
+  var text = "No mix safely reaches a better grade and earns more than its wheat would unblended.\n"
+  if model.model_safe_suggestion(blend, margins) is some(first_kg) {
+    safe = model.model_safe_offer(blend.table, model.parts_of(blend, first_kg), margins)
+    text = expected_mix(blend, first_kg)
+    text.add("Within the margins it's safe as {expected_name(blend.table, safe)}, ")
+    text.add("and earns at least {cents_text(model.model_payment(safe.cents, blend.kg))}.\n")
+  }
+
+  parts = model.parts_of(blend, model.model_suggestion(blend) else return text)
+  gain = model.model_earnings(blend.table, parts) - model.model_earnings_apart(blend.table, parts)
+  text + "With no margins, the best mix gains {cents_text(gain)}.\n"
+}
+
+fn expected_mix(blend: Blend, first_kg: Int) -> Text {
   parts = model.parts_of(blend, first_kg)
   grade = expected_outcome(blend, first_kg, none).0
   shown = expected_readings(blend.table, parts)
@@ -218,27 +236,32 @@ fn expected_suggestion(blend: Blend) -> Text {
     + expected_caution(blend, grade, first_kg + 1, "more")
 }
 
-fn expected_for_blend(blend: Blend) -> Text {
+fn expected_for_blend(blend: Blend, given: Margins?) -> Text {
   bins = laid_out("Bin,kg,Protein,Moisture,Undersized,Grade,Price", "lrrrrlr", [
     expected_lot_cells(blend.table, blend.first),
     expected_lot_cells(blend.table, blend.second),
   ])
 
-  "{bins}\n{expected_ranges(blend, none)}\n{expected_suggestion(blend)}"
+  suggestion = match given {
+    some(margins) => expected_safe_suggestion(blend, margins)
+    none => expected_suggestion(blend)
+  }
+
+  "{bins}\n{expected_ranges(blend, given)}\n{suggestion}"
 }
 
 test "the report on a blend agrees with the model" (drawn: DrawnBlend) {
   blend = drawn.build()
-  expect for_blend(blend) == expected_for_blend(blend)
+  expect for_blend(blend) == expected_for_blend(blend, none)
 }
 
-test "the ranges with margins agree with the model" (
+test "the report on a blend with margins agrees with the model" (
   drawn: DrawnBlend,
   drawn_margins: [DrawnMargin; 3],
 ) {
   margins = model.margins_for(drawn.table.rounding, drawn_margins)
   blend = drawn.build(margins)
-  expect ranges_text(blend) == expected_ranges(blend, margins)
+  expect for_blend(blend) == expected_for_blend(blend, margins)
 }
 
 // Generated tables have no band that's one kilogram wide, and no limit finer than a tenth.
