@@ -136,7 +136,7 @@ pub fn Blend.payment_apart(self, mix: Mix) -> Money {
 
 // Returns what a mix earns beyond selling its wheat apart, or 0 if it reaches no better grade.
 // With margins it counts only the safe price, and the safe grade has to be a better one too.
-pub fn Blend.gain_at(self, first_kg: Int) -> Money {
+pub inline fn Blend.gain_at(self, first_kg: Int) -> Money {
   require 0 <= first_kg <= @kg
   claim result.units == (@true_gain(first_kg) else 0)
 

@@ -144,16 +144,19 @@ fn single_mix(blend: Blend, first_kg: Kg, promise: Offer?) -> MixRange {
   readings = blend.readings_at(first_kg)
   offer = blend.table.best_offer(readings)
   safe_offer = blend.safe_offer_at(first_kg)
+  (price, safe_price) = (price_of(offer), price_of(safe_offer))
+
+  // Finding the reason grades the mix again, so it's done only where there's one to find.
+  is_short = price < price_of(promise)
   outcome = Outcome {
     grade: offer?.grade,
     upgrades_first: is_better_grade(offer, blend.first_offer),
     upgrades_second: is_better_grade(offer, blend.second_offer),
     safe_grade: safe_offer?.grade,
     promise,
-    letdown: comparison.letdown(blend.table, readings, promise),
+    letdown: if is_short { comparison.letdown(blend.table, readings, promise) } else { none },
   }
 
-  (price, safe_price) = (price_of(offer), price_of(safe_offer))
   MixRange {
     least: first_kg,
     most: first_kg,
