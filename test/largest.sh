@@ -38,3 +38,10 @@ awk 'BEGIN {
 }' > loads.csv
 "$PROGRAM" loads buyer.json loads.csv > out
 expect_line 'The old estimate disappoints on 500 of 100,000 loads.'
+
+# With a margin of 0.2, Hard needs 13.15% protein. So each of the 5,000 Hard loads risks 1,250.00.
+"$PROGRAM" blend buyer.json bins.csv high low --kg 100000000 --protein-margin 0.2 > out
+expect_line 'Suggested blend: 57,500,000 kg of high and 42,500,000 kg of low.'
+expect_line 'With no margins, the best mix gains 2,625,000.00.'
+"$PROGRAM" loads buyer.json loads.csv --protein-margin 0.2 > out
+expect_line 'At risk within the margins: 6,250,000.00.'
