@@ -1,4 +1,6 @@
 // A buyer's table, and the grade and price that it gives a load.
+part proofs/grades
+
 import json { Json }
 import ./names { Name }
 import ./readings { Kg, Measure, Percent, Readings, Rounded, Roundings }

@@ -151,8 +151,11 @@ pub spec fn Roundings.may_find(
     )
 }
 
+// A load is a blend with nothing of a second wheat.
+pub const unblended = Mix { first_kg: 1, second_kg: 0 }
+
 pub fn Roundings.load_findings(self, load: Readings, margins: Margins) -> Findings {
-  @blend_findings(load, load, Mix { first_kg: 1, second_kg: 0 }, margins)
+  @blend_findings(load, load, unblended, margins)
 }
 
 pub fn Roundings.blend_findings(

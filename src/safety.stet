@@ -3,8 +3,12 @@
 // The widest margins allow 10^15 findings, so they aren't all tried. Each reading moves a price by
 // itself, and in a straight line except where an adjustment starts or stops. So a reading is at its
 // worst either at one of its ends or in a dip beside such a corner.
-import ./grades { Grade, Offer, Price, Table }
-import ./readings { Findings, FourPlaces, Margins, Measure, Mix, Percent, Readings, Roundings }
+part proofs/safety
+
+import ./grades { Adjustment, Grade, Offer, Price, Table, price_of }
+import ./readings {
+  Findings, FourPlaces, Margins, Measure, Mix, Percent, Readings, Rounded, Rounding, Roundings,
+}
 
 // A rounded reading, and what it does to a grade's price.
 data Point { measure: Measure, value: Percent, effect: Int }
@@ -13,33 +17,61 @@ fn point_at(grade: Grade, measure: Measure, value: Percent) -> Point {
   Point { measure, value, effect: grade.effect_of(measure, value) }
 }
 
-// Says that the price falls to this rounded reading from the one below, and falls no further.
-fn is_dip(grade: Grade, measure: Measure, ppm: Int, step: Int) -> Bool {
-  if ppm - step < 0 or ppm + step > 1_000_000 { return false }
-  before = grade.effect_of(measure, FourPlaces.units(ppm - step))
-  after = grade.effect_of(measure, FourPlaces.units(ppm + step))
-  effect = grade.effect_of(measure, FourPlaces.units(ppm))
-  effect < before and effect <= after
+spec fn Point.is_true(self, grade: Grade, roundings: Roundings) -> Bool {
+  roundings.get(@measure).keeps(@value) and @effect == grade.effect_of(@measure, @value)
 }
 
-// A corner may have more places than the buyer keeps, so this tries a reading on each side of it.
+// Says that the price falls to this rounded reading from the one below, and falls no further.
+fn is_dip(grade: Grade, roundings: Roundings, measure: Measure, value: Percent) -> Bool {
+  step = FourPlaces.units(readings.step_size(roundings.get(measure).places))
+  if value < step or value + step > 100 { return false }
+  effect = grade.effect_of(measure, value)
+  effect < grade.effect_of(measure, value - step)
+    and effect <= grade.effect_of(measure, value + step)
+}
+
+// Returns the rounded readings on each side of an adjustment's corners, which may have more places
+// than the buyer keeps.
+fn beside_corners(adjustment: Adjustment, rounding: Rounding) -> [Percent; 4] {
+  claim every value in result { rounding.keeps(value) }
+  claim every value: Percent {
+    if rounding.keeps(value) and is_beside_corner(adjustment, rounding, value) { result.has(value) }
+  }
+
+  step = readings.step_size(rounding.places)
+  (from, to) = (adjustment.from.units, (adjustment.to else adjustment.from).units)
+  [
+    FourPlaces.units(from / step * step),
+    FourPlaces.units(from.round_up(step)),
+    FourPlaces.units(to / step * step),
+    FourPlaces.units(to.round_up(step)),
+  ]
+}
+
 fn dips_of(grade: Grade, roundings: Roundings) -> List<Point> {
+  claim are_all_dips(result, grade, roundings)
+
   var dips = List<Point>()
-  for adjustment in grade.bonuses + grade.deductions {
+  adjustments = grade.bonuses + grade.deductions
+  for at, adjustment in adjustments {
+    invariant every dip in dips { dip.is_true(grade, roundings) }
+    invariant every done in adjustments[..at] { has_dips_beside(dips, grade, roundings, done) }
+
     measure = adjustment.reading
-    step = readings.step_size(roundings.get(measure).places)
-    for corner in [adjustment.from, adjustment.to else adjustment.from] {
-      for ppm in [corner.units / step * step, corner.units.round_up(step)] {
-        if not is_dip(grade, measure, ppm, step) { continue }
-        dips.push_unique(point_at(grade, measure, FourPlaces.units(ppm)))
+    for value in beside_corners(adjustment, roundings.get(measure)) {
+      if is_dip(grade, roundings, measure, value) {
+        dips.push_unique(point_at(grade, measure, value))
       }
     }
   }
 
+  proof dips_are_beside_corners(dips, grade, roundings)
   dips
 }
 
-fn worst_reading(grade: Grade, dips: [Point], findings: Findings, measure: Measure) -> Percent {
+fn worst_point(grade: Grade, dips: [Point], findings: Findings, measure: Measure) -> Point {
+  claim result.is_worst_tried(grade, dips, findings, measure)
+
   low = point_at(grade, measure, findings.low.get(measure))
   high = point_at(grade, measure, findings.high.get(measure))
   var worst = if high.effect < low.effect { high } else { low }
@@ -48,21 +80,7 @@ fn worst_reading(grade: Grade, dips: [Point], findings: Findings, measure: Measu
     if is_between and dip.effect < worst.effect { worst = dip }
   }
 
-  worst.value
-}
-
-// Returns the least that the grade pays for any finding, or none if a finding misses its limits.
-fn safe_price(grade: Grade, roundings: Roundings, dips: [Point], findings: Findings) -> Price? {
-  if grade.missed_limit(findings.low) is not none { return none }
-  if grade.missed_limit(findings.high) is not none { return none }
-  worst = Readings {
-    protein: worst_reading(grade, dips, findings, :protein),
-    moisture: worst_reading(grade, dips, findings, :moisture),
-    undersized: worst_reading(grade, dips, findings, :undersized),
-  }
-
-  // These are rounded values already, so this leaves them as they are.
-  grade.price_for(roundings.round_load(worst))
+  worst
 }
 
 // A buyer's table with the farmer's margins. Each grade's dips are priced once, and not again
@@ -73,16 +91,71 @@ pub type SafeTable {
   dips: List<List<Point>>,
 }
   claim @dips.size == @table.grades.size
+  claim every at, grade in @table.grades { are_all_dips(@dips[at], grade, @table.rounding) }
 
 pub fn SafeTable.new(table: Table, margins: Margins) -> SafeTable {
+  claim result.table == table and result.margins == margins
+
   SafeTable { table, margins, dips: table.grades.map(grade => dips_of(grade, table.rounding)) }
+}
+
+// Returns the least that a grade pays for any finding, or none if a finding misses its limits.
+fn SafeTable.safe_price(self, at: Size, findings: Findings) -> Price? {
+  proved require at < @table.grades.size, findings.is_span(@table.rounding)
+
+  // A grade is safe just if every finding meets its limits.
+  claim (result is not none) == every found: Rounded {
+    if findings.has(@table.rounding, found) { @table.grades[at].is_met_by(found) }
+  }
+
+  // No finding is paid less, and one is paid exactly this.
+  claim if result is some(price) {
+    every found: Rounded {
+      if findings.has(@table.rounding, found) { @table.grades[at].price_for(found) >= price }
+    }
+  }
+
+  claim if result is some(price) {
+    any found: Rounded {
+      findings.has(@table.rounding, found) and @table.grades[at].price_for(found) == price
+    }
+  }
+
+  grade = @table.grades[at]
+  if grade.missed_limit(findings.low) is not none { return none }
+  if grade.missed_limit(findings.high) is not none { return none }
+
+  // These are rounded values already, so rounding leaves them as they are.
+  worst = @table.rounding.round_load(Readings {
+    protein: worst_point(grade, @dips[at], findings, :protein).value,
+    moisture: worst_point(grade, @dips[at], findings, :moisture).value,
+    undersized: worst_point(grade, @dips[at], findings, :undersized).value,
+  })
+
+  proof worst_pays_least(grade, @table.rounding, @dips[at], findings, worst)
+  grade.price_for(worst)
 }
 
 // Returns none if no single grade is safe. Of grades with the same safe price, the first one wins.
 fn SafeTable.best_offer(self, findings: Findings) -> Offer? {
+  proved require findings.is_span(@table.rounding)
+
+  // The grade is safe, and the price is its safe price.
+  claim if result is some(offer) {
+    offer.grade < @table.grades.size and @safe_price(offer.grade, findings) == offer.price
+  }
+
+  // If a grade is safe, there's an offer. It pays more, or else the same and comes no later.
+  claim every at in 0..@table.grades.size {
+    if @safe_price(at, findings) is some(price) {
+      result is some(offer)
+        and (offer.price > price or (offer.price == price and offer.grade <= at))
+    }
+  }
+
   var best: Offer? = none
-  for at, grade in @table.grades {
-    price = safe_price(grade, @table.rounding, @dips[at], findings) else continue
+  for at in 0..@table.grades.size {
+    price = @safe_price(at, findings) else continue
     if best is not some(offer) or price > offer.price { best = Offer { grade: at, price } }
   }
 
