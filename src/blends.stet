@@ -38,6 +38,8 @@ pub fn Blend.new(
     result.table == table and result.first == first and result.second == second and result.kg == kg
   }
 
+  claim if succeeds { result.safe_table?.margins == margins }
+
   if first.kg == 0 { fail Refusal.empty_bin(first.name) }
   if second.kg == 0 { fail Refusal.empty_bin(second.name) }
   if first.kg + second.kg < kg { fail Refusal.not_enough_wheat(first.kg + second.kg) }
@@ -53,7 +55,7 @@ pub fn Blend.without_margins(self) -> Blend { Blend { ..self, safe_table: none }
 pub fn Blend.least(self) -> Kg { max(1, @kg - @second.kg) }
 pub fn Blend.most(self) -> Kg { min(@first.kg, @kg - 1) }
 
-// The claims use these four terms. They share no helper with the code below, and rest only on
+// The claims use these five terms. They share no helper with the code below, and rest only on
 // functions that have claims of their own.
 pub spec fn Blend.is_possible(self, first_kg: Int) -> Bool {
   1 <= first_kg <= @first.kg and 1 <= @kg - first_kg <= @second.kg
@@ -66,6 +68,13 @@ pub spec fn Blend.true_readings(self, first_kg: Int) -> Rounded {
   @table.rounding.round_blend(@first.readings, @second.readings, mix)
 }
 
+pub spec fn Blend.true_safe_offer(self, first_kg: Int) -> Offer? {
+  require 0 <= first_kg <= @kg
+
+  mix = Mix { first_kg, second_kg: @kg - first_kg }
+  (try @safe_table).offer_for_blend(@first.readings, @second.readings, mix)
+}
+
 pub spec fn is_upgrade(blended: Offer?, alone: Offer?) -> Bool {
   match (blended, alone) {
     (none, _) => false
@@ -74,13 +83,16 @@ pub spec fn is_upgrade(blended: Offer?, alone: Offer?) -> Bool {
   }
 }
 
-// In cents. It's none if the mix is a better grade for neither bin.
+// In cents. It's none if the mix is a better grade for neither bin. With margins it's the safe
+// gain, and it's none as well if the safe grade is a better one for neither.
 spec fn Blend.true_gain(self, first_kg: Int) -> Int? {
   require 0 <= first_kg <= @kg
 
   offer = @table.best_offer(@true_readings(first_kg))
   if not (is_upgrade(offer, @first_offer) or is_upgrade(offer, @second_offer)) { return none }
-  payment(price_of(offer), @kg).units
+  sure = if @safe_table is none { offer } else { @true_safe_offer(first_kg) }
+  if not (is_upgrade(sure, @first_offer) or is_upgrade(sure, @second_offer)) { return none }
+  payment(price_of(sure), @kg).units
     - payment(price_of(@first_offer), first_kg).units
     - payment(price_of(@second_offer), @kg - first_kg).units
 }
@@ -114,6 +126,7 @@ pub fn Blend.offer_at(self, first_kg: Int) -> Offer? {
 // Returns none if there are no margins, as well as if no grade is safe.
 pub fn Blend.safe_offer_at(self, first_kg: Int) -> Offer? {
   require 0 <= first_kg <= @kg
+  claim result == @true_safe_offer(first_kg)
 
   (try @safe_table).offer_for_blend(@first.readings, @second.readings, @mix(first_kg))
 }
@@ -167,6 +180,15 @@ pub fn Blend.suggest(self) -> Mix? {
           + payment(price_of(second_alone), mix.second_kg)
   }
 
+  // With margins, it's paid more than without blending whatever the buyer finds within them.
+  claim if result is some(mix) and @safe_table is some(safe) {
+    every found: Rounded {
+      if @table.rounding.may_find(found, @first.readings, @second.readings, mix, safe.margins) {
+        payment(price_of(@table.best_offer(found)), @kg) > @payment_apart(mix)
+      }
+    }
+  }
+
   // If an upgrade gains anything, there's a suggestion. It gains more, or else it gains the same
   // and takes no more from the first bin.
   claim every first_kg in 0..=@kg {
@@ -197,4 +219,12 @@ pub fn Blend.suggest(self) -> Mix? {
   }
 
   best
+}
+
+pub proof fn zero_margins_change_no_suggestion(blend: Blend) {
+  require blend.safe_table is some(safe) and safe.margins.are_zero()
+  claim blend.suggest() == blend.without_margins().suggest()
+
+  plain = blend.without_margins()
+  prove every first_kg in 0..=blend.kg { blend.true_gain(first_kg) == plain.true_gain(first_kg) }
 }

@@ -73,10 +73,13 @@ spec fn MixRange.is_inside(self, run: PromisedRun) -> Bool {
 spec fn MixRange.describes(self, blend: Blend, first_kg: Int, promise: Offer?) -> Bool {
   readings = blend.true_readings(first_kg)
   offer = blend.table.best_offer(readings)
+  safe_offer = blend.true_safe_offer(first_kg)
   @outcome.grade == offer?.grade
     and @lowest_price <= price_of(offer) <= @highest_price
     and @outcome.upgrades_first == is_upgrade(offer, blend.first_offer)
     and @outcome.upgrades_second == is_upgrade(offer, blend.second_offer)
+    and @outcome.safe_grade == safe_offer?.grade
+    and @lowest_safe_price <= price_of(safe_offer) <= @highest_safe_price
     and @outcome.promise == promise
     and (@outcome.letdown is not none) == (price_of(offer) < price_of(promise))
     and if @outcome.letdown is some(reason) { reason.is_true(blend.table, readings, promise) }
@@ -87,12 +90,19 @@ spec fn MixRange.is_true(self, blend: Blend, promise: Offer?) -> Bool {
     and (every first_kg in @least..@most + 1 { @describes(blend, first_kg, promise) })
     and @has_mix_at(blend, @lowest_price)
     and @has_mix_at(blend, @highest_price)
+    and @has_safe_mix_at(blend, @lowest_safe_price)
+    and @has_safe_mix_at(blend, @highest_safe_price)
 }
 
 // Without this, a range could say that it pays from nothing up to any price at all.
 spec fn MixRange.has_mix_at(self, blend: Blend, price: Price) -> Bool {
   @most <= blend.kg
     and any first_kg in @least..@most + 1 { price_of(blend.offer_at(first_kg)) == price }
+}
+
+spec fn MixRange.has_safe_mix_at(self, blend: Blend, price: Price) -> Bool {
+  @most <= blend.kg
+    and any first_kg in @least..@most + 1 { price_of(blend.safe_offer_at(first_kg)) == price }
 }
 
 fn split_run(blend: Blend, run: PromisedRun) -> List<MixRange> {

@@ -87,6 +87,8 @@ pub type Margin = FourPlaces where 0 <= it <= 5
 
 pub data Margins { protein: Margin, moisture: Margin, undersized: Margin }
 
+pub spec fn Margins.are_zero(self) -> Bool { @protein == 0 and @moisture == 0 and @undersized == 0 }
+
 // The lowest and highest rounded readings that the buyer may find. Each reading may also be any
 // rounded value between its two, whatever the other readings are.
 pub data Findings { low: Rounded, high: Rounded }
@@ -170,6 +172,10 @@ pub fn Roundings.blend_findings(
     result.has(self, found) == @may_find(found, first, second, mix, margins)
   }
 
+  // The farmer's own readings are among them, and with margins of zero there are no others.
+  claim result.has(self, @round_blend(first, second, mix))
+  claim if margins.are_zero() { result.low == result.high }
+
   protein = @protein.round_ends(first.protein, second.protein, mix, margins.protein)
   moisture = @moisture.round_ends(first.moisture, second.moisture, mix, margins.moisture)
   undersized = @undersized.round_ends(first.undersized, second.undersized, mix, margins.undersized)
@@ -188,6 +194,8 @@ fn Rounding.round_ends(
   margin: Margin,
 ) -> (Percent, Percent) {
   claim @keeps(result.0) and @keeps(result.1) and result.0 <= result.1
+  claim @is_between(@round(mix.weighted_total(first, second), mix.kg()), result.0, result.1)
+  claim if margin == 0 { result.0 == result.1 }
   claim every found: Percent {
     @is_between(found, result.0, result.1) == @may_find(found, first, second, mix, margin)
   }
@@ -197,6 +205,8 @@ fn Rounding.round_ends(
   (least, most) = (max(total - reach, 0), min(total + reach, 1_000_000 * kg))
   (low, high) = (@round(least, kg), @round(most, kg))
   proof ends_bound_findings(self, first, second, mix, margin, low, high)
+  proof order_is_kept(self, low, least, @round(total, kg), total, kg)
+  proof order_is_kept(self, @round(total, kg), total, high, most, kg)
   (low, high)
 }
 

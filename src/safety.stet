@@ -163,9 +163,46 @@ fn SafeTable.best_offer(self, findings: Findings) -> Offer? {
 }
 
 pub fn SafeTable.offer_for_load(self, load: Readings) -> Offer? {
+  claim result == @offer_for_blend(load, load, readings.unblended)
+
   @best_offer(@table.rounding.load_findings(load, @margins))
 }
 
 pub fn SafeTable.offer_for_blend(self, first: Readings, second: Readings, mix: Mix) -> Offer? {
-  @best_offer(@table.rounding.blend_findings(first, second, mix, @margins))
+  claim result == @best_offer(@table.rounding.blend_findings(first, second, mix, @margins))
+
+  // Whatever the buyer finds within the margins, the wheat is paid at least the safe price.
+  claim every found: Rounded {
+    if @table.rounding.may_find(found, first, second, mix, @margins) {
+      price_of(@table.best_offer(found)) >= price_of(result)
+    }
+  }
+
+  // That includes finding just what the farmer did.
+  claim price_of(@table.best_offer(@table.rounding.round_blend(first, second, mix)))
+    >= price_of(result)
+
+  // Margins of zero change nothing.
+  claim if @margins.are_zero() {
+    result == @table.best_offer(@table.rounding.round_blend(first, second, mix))
+  }
+
+  findings = @table.rounding.blend_findings(first, second, mix, @margins)
+  spec exact = @table.rounding.round_blend(first, second, mix)
+  proof no_finding_is_paid_less(self, findings)
+  proof one_finding_has_its_own_offer(self, findings, exact)
+  @best_offer(findings)
+}
+
+// The promises for a load, from what the buyer's tester shows.
+pub proof fn load_is_never_paid_less(safe: SafeTable, load: Readings, shown: Readings) {
+  require (shown.protein.units - load.protein.units).abs() <= safe.margins.protein.units
+  require (shown.moisture.units - load.moisture.units).abs() <= safe.margins.moisture.units
+  require (shown.undersized.units - load.undersized.units).abs() <= safe.margins.undersized.units
+  claim price_of(safe.table.offer_for_load(shown)) >= price_of(safe.offer_for_load(load))
+  claim if safe.margins.are_zero() { safe.offer_for_load(load) == safe.table.offer_for_load(load) }
+
+  readings.near_load_may_be_found(safe.table.rounding, load, shown, safe.margins)
+  prove safe.table.rounding.round_blend(load, load, readings.unblended)
+    == safe.table.rounding.round_load(load)
 }

@@ -121,3 +121,33 @@ proof fn scaling_changes_nothing(
   require kg > 0, scale > 0, rounding.gives(value, total, kg)
   claim rounding.gives(value, total * scale, kg * scale)
 }
+
+pub proof fn near_load_may_be_found(
+  roundings: Roundings,
+  load: Readings,
+  shown: Readings,
+  margins: Margins,
+) {
+  require (shown.protein.units - load.protein.units).abs() <= margins.protein.units
+  require (shown.moisture.units - load.moisture.units).abs() <= margins.moisture.units
+  require (shown.undersized.units - load.undersized.units).abs() <= margins.undersized.units
+  claim roundings.may_find(roundings.round_load(shown), load, load, unblended, margins)
+
+  near_reading_may_be_found(roundings.protein, load.protein, shown.protein, margins.protein)
+  near_reading_may_be_found(roundings.moisture, load.moisture, shown.moisture, margins.moisture)
+  near_reading_may_be_found(
+    roundings.undersized, load.undersized, shown.undersized, margins.undersized,
+  )
+}
+
+proof fn near_reading_may_be_found(
+  rounding: Rounding,
+  load: Percent,
+  shown: Percent,
+  margin: Margin,
+) {
+  require (shown.units - load.units).abs() <= margin.units
+  claim rounding.may_find(rounding.round(shown.units, 1), load, load, unblended, margin)
+
+  prove Fraction { total: shown.units, count: 1 }.is_near(load.units, 1, margin)
+}

@@ -168,3 +168,32 @@ proof fn worst_pays_least(
     grades.worse_effects_never_pay_more(grade, rounded, found)
   }
 }
+
+proof fn no_finding_is_paid_less(safe: SafeTable, findings: Findings) {
+  require findings.is_span(safe.table.rounding)
+  claim every found: Rounded {
+    if findings.has(safe.table.rounding, found) {
+      price_of(safe.table.best_offer(found)) >= price_of(safe.best_offer(findings))
+    }
+  }
+}
+
+proof fn one_finding_has_its_own_offer(safe: SafeTable, findings: Findings, only: Rounded) {
+  require findings.is_span(safe.table.rounding), findings.has(safe.table.rounding, only)
+  claim if findings.low == findings.high {
+    safe.best_offer(findings) == safe.table.best_offer(only)
+  }
+
+  if findings.low != findings.high { return }
+  prove every found: Rounded {
+    if findings.has(safe.table.rounding, found) { found == only }
+  }
+
+  prove every at, grade in safe.table.grades {
+    if grade.is_met_by(only) {
+      safe.safe_price(at, findings) == grade.price_for(only)
+    } else {
+      safe.safe_price(at, findings) is none
+    }
+  }
+}
