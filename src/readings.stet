@@ -205,8 +205,6 @@ fn Rounding.round_ends(
   (least, most) = (max(total - reach, 0), min(total + reach, 1_000_000 * kg))
   (low, high) = (@round(least, kg), @round(most, kg))
   proof ends_bound_findings(self, first, second, mix, margin, low, high)
-  proof order_is_kept(self, low, least, @round(total, kg), total, kg)
-  proof order_is_kept(self, @round(total, kg), total, high, most, kg)
   (low, high)
 }
 

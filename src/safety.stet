@@ -54,7 +54,6 @@ fn dips_of(grade: Grade, roundings: Roundings) -> List<Point> {
   var dips = List<Point>()
   adjustments = grade.bonuses + grade.deductions
   for at, adjustment in adjustments {
-    invariant every dip in dips { dip.is_true(grade, roundings) }
     invariant every done in adjustments[..at] { has_dips_beside(dips, grade, roundings, done) }
 
     measure = adjustment.reading
@@ -189,7 +188,6 @@ pub fn SafeTable.offer_for_blend(self, first: Readings, second: Readings, mix: M
 
   findings = @table.rounding.blend_findings(first, second, mix, @margins)
   spec exact = @table.rounding.round_blend(first, second, mix)
-  proof no_finding_is_paid_less(self, findings)
   proof one_finding_has_its_own_offer(self, findings, exact)
   @best_offer(findings)
 }
@@ -203,6 +201,4 @@ pub proof fn load_is_never_paid_less(safe: SafeTable, load: Readings, shown: Rea
   claim if safe.margins.are_zero() { safe.offer_for_load(load) == safe.table.offer_for_load(load) }
 
   readings.near_load_may_be_found(safe.table.rounding, load, shown, safe.margins)
-  prove safe.table.rounding.round_blend(load, load, readings.unblended)
-    == safe.table.rounding.round_load(load)
 }

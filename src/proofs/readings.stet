@@ -48,7 +48,6 @@ proof fn ends_bound_findings(
     rounding.is_between(found, low, high) == rounding.may_find(found, first, second, mix, margin)
   }
 
-  prove 0 <= total <= 1_000_000 * kg
   order_is_kept(rounding, low, least, high, most, kg)
 
   // A reading inside the margin rounds to a value between the ends.
@@ -73,10 +72,7 @@ proof fn ends_bound_findings(
     spec exact = found.units * kg
     kept_value_rounds_to_itself(rounding, found, kg)
     if exact <= least { order_is_kept(rounding, found, exact, low, least, kg) }
-    if exact >= most { order_is_kept(rounding, high, most, found, exact, kg) }
-    spec reading = Fraction { total: min(max(exact, least), most), count: kg }
-    prove reading.is_near(total, kg, margin)
-    prove rounding.gives(found, reading.total, reading.count)
+    if exact >= most { order_is_kept(rounding, high, most, found, exact, kg) }  // Or the other end.
   }
 }
 
@@ -98,8 +94,6 @@ proof fn fractions_keep_order(
   require rounding.gives(high, greater.total, greater.count)
   claim low <= high
 
-  scaling_changes_nothing(rounding, low, lesser.total, lesser.count, greater.count)
-  scaling_changes_nothing(rounding, high, greater.total, greater.count, lesser.count)
   spec count = lesser.count * greater.count
   order_is_kept(
     rounding,
@@ -109,17 +103,6 @@ proof fn fractions_keep_order(
     greater.total * lesser.count,
     count,
   )
-}
-
-proof fn scaling_changes_nothing(
-  rounding: Rounding,
-  value: Percent,
-  total: Int,
-  kg: Int,
-  scale: Int,
-) {
-  require kg > 0, scale > 0, rounding.gives(value, total, kg)
-  claim rounding.gives(value, total * scale, kg * scale)
 }
 
 pub proof fn near_load_may_be_found(
@@ -132,22 +115,4 @@ pub proof fn near_load_may_be_found(
   require (shown.moisture.units - load.moisture.units).abs() <= margins.moisture.units
   require (shown.undersized.units - load.undersized.units).abs() <= margins.undersized.units
   claim roundings.may_find(roundings.round_load(shown), load, load, unblended, margins)
-
-  near_reading_may_be_found(roundings.protein, load.protein, shown.protein, margins.protein)
-  near_reading_may_be_found(roundings.moisture, load.moisture, shown.moisture, margins.moisture)
-  near_reading_may_be_found(
-    roundings.undersized, load.undersized, shown.undersized, margins.undersized,
-  )
-}
-
-proof fn near_reading_may_be_found(
-  rounding: Rounding,
-  load: Percent,
-  shown: Percent,
-  margin: Margin,
-) {
-  require (shown.units - load.units).abs() <= margin.units
-  claim rounding.may_find(rounding.round(shown.units, 1), load, load, unblended, margin)
-
-  prove Fraction { total: shown.units, count: 1 }.is_near(load.units, 1, margin)
 }

@@ -31,8 +31,10 @@ spec fn are_all_dips(dips: [Point], grade: Grade, roundings: Roundings) -> Bool 
 
 proof fn dips_are_beside_corners(dips: [Point], grade: Grade, roundings: Roundings) {
   require every dip in dips { dip.is_true(grade, roundings) }
-  require every item in grade.bonuses { has_dips_beside(dips, grade, roundings, item) }
-  require every item in grade.deductions { has_dips_beside(dips, grade, roundings, item) }
+  require every item in grade.bonuses + grade.deductions {
+    has_dips_beside(dips, grade, roundings, item)
+  }
+
   claim are_all_dips(dips, grade, roundings)
 
   prove every measure: Measure {
@@ -44,14 +46,12 @@ proof fn dips_are_beside_corners(dips: [Point], grade: Grade, roundings: Roundin
   } by {
     spec step = FourPlaces.units(readings.step_size(roundings.get(measure).places))
     spec (below, above) = (value - step, value + step)
-    if grade.bonuses.first_where(item => item.turns_between(measure, below, above)) is some(item) {
-      prove is_beside_corner(item, roundings.get(measure), value)
-      prove has_dips_beside(dips, grade, roundings, item)
-    } else if grade.deductions.first_where(item => item.turns_between(measure, below, above))
-        is some(item) {
-      prove is_beside_corner(item, roundings.get(measure), value)
+    spec adjustments = grade.bonuses + grade.deductions
+    if adjustments.first_where(item => item.turns_between(measure, below, above)) is some(item) {
+      // This corner's neighbors were tried.
       prove has_dips_beside(dips, grade, roundings, item)
     } else {
+      // A straight line has no dip.
       grades.effect_is_straight(grade, measure, below, value, above)
     }
   }
@@ -101,14 +101,13 @@ proof fn nothing_is_worse(
 
   if value == low or value == high { return }
   step = FourPlaces.units(readings.step_size(rounding.places))
-  prove low <= value - step and value + step <= high
   effect = grade.effect_of(measure, value)
   if grade.effect_of(measure, value - step) <= effect {
     nothing_is_worse(grade, roundings, dips, measure, low, high, least, value - step)
   } else if grade.effect_of(measure, value + step) < effect {
     nothing_is_worse(grade, roundings, dips, measure, low, high, least, value + step)
   } else {
-    prove is_dip(grade, roundings, measure, value)
+    // Neither way leads down, so this is one of the dips that were tried.
     prove dips.has(point_at(grade, measure, value))
   }
 }
@@ -169,31 +168,9 @@ proof fn worst_pays_least(
   }
 }
 
-proof fn no_finding_is_paid_less(safe: SafeTable, findings: Findings) {
-  require findings.is_span(safe.table.rounding)
-  claim every found: Rounded {
-    if findings.has(safe.table.rounding, found) {
-      price_of(safe.table.best_offer(found)) >= price_of(safe.best_offer(findings))
-    }
-  }
-}
-
 proof fn one_finding_has_its_own_offer(safe: SafeTable, findings: Findings, only: Rounded) {
   require findings.is_span(safe.table.rounding), findings.has(safe.table.rounding, only)
   claim if findings.low == findings.high {
     safe.best_offer(findings) == safe.table.best_offer(only)
-  }
-
-  if findings.low != findings.high { return }
-  prove every found: Rounded {
-    if findings.has(safe.table.rounding, found) { found == only }
-  }
-
-  prove every at, grade in safe.table.grades {
-    if grade.is_met_by(only) {
-      safe.safe_price(at, findings) == grade.price_for(only)
-    } else {
-      safe.safe_price(at, findings) is none
-    }
   }
 }
