@@ -180,6 +180,9 @@ pub fn Blend.suggest(self) -> Mix? {
           + payment(price_of(second_alone), mix.second_kg)
   }
 
+  // With margins, this says that its safe grade is a better one too.
+  claim if result is some(mix) { @true_gain(mix.first_kg) is some(gain) and gain > 0 }
+
   // With margins, it's paid more than without blending whatever the buyer finds within them.
   claim if result is some(mix) and @safe_table is some(safe) {
     every found: Rounded {
