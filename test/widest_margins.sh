@@ -1,6 +1,6 @@
 #!/bin/sh
-# A truckload with the widest margins, on a table that keeps four places and has a grade with as many
-# adjustments as it may. This takes well under a second, where trying each finding would never end.
+# A truckload with the widest margins, on a table that keeps four places and has a grade with all
+# the adjustments that it may. It takes under a second, where trying each finding would never end.
 set -eu
 
 expect_line() {
@@ -12,7 +12,8 @@ teeth() {
   awk -v start="$1" 'BEGIN {
     for (i = 0; i < 100; i++) {
       printf "%s{\"reading\": \"protein\", \"side\": \"above\", ", (i ? "," : "")
-      printf "\"from\": %.2f, \"to\": %.2f, \"per_point\": 100}", start + i / 10, start + i / 10 + 0.05
+      from = start + i / 10
+      printf "\"from\": %.2f, \"to\": %.2f, \"per_point\": 100}", from, from + 0.05
     }
   }'
 }
