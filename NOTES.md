@@ -45,16 +45,10 @@ None. The owner has settled the earlier ones, and they're among the rules below.
   invisible characters, or in how an accent is encoded. Capitals count.
 - So that sums can't overflow, a base price is at most 1,000,000, a rate at most 10,000 a point, and
   a grade has at most 100 bonuses and 100 deductions.
-- A margin is 0 to 5 percentage points. It's written as a reading is, so zeros at its end don't
-  count toward its four places. Giving any margin, even as 0, makes the others 0 if they're left out.
-- The buyer may find each reading anywhere within its margin of the exact value, ends included, but
-  not outside 0% to 100%. The three vary independently, and each is then rounded once.
-- A grade is safe if every such finding meets its limits. Its safe price is the lowest that it pays
-  for any of them. The safe grade has the highest safe price, even if that's 0.00, and a tie goes to
-  the first. If no single grade is safe, it's "(rejected)" at 0.00.
-- A load's "At risk" is its payment less its payment at the safe price, each rounded to the cent.
-- With margins, a mix qualifies if it upgrades a bin, and its safe grade and price upgrade a bin
-  too, which may be the other one. Its safe gain is its payment at the safe price, less what its
-  wheat earns unblended. The bins' own grades and prices never allow for margins.
-- With margins, the suggestion is the qualifying mix with the greatest safe gain above zero. Its
-  "Careful" lines are about its ordinary grade. A range also ends where its safe grade changes.
+- A margin is written as a reading is, so zeros at its end don't count toward its four places.
+- The buyer's findings include the ends of each margin, but nothing outside 0% to 100%. The three
+  readings vary independently.
+- A safe grade is named even if its safe price is 0.00.
+- A load's payment at the safe price is rounded to the cent before "At risk" is worked out.
+- With margins, a mix's grade may upgrade one bin and its safe grade the other. Its "Careful" lines
+  are about its ordinary grade. A range also ends where its safe grade changes.

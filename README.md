@@ -23,8 +23,8 @@ The old estimate disappoints on 3 of 6 loads.
 
 `blend` tries every whole-kilogram way of filling one load from two bins. "Upgrades" names the bins
 for which a mix is a better grade. It suggests the upgrade that gains most over selling the same
-kilograms unblended. That's often right at a limit, so pick from inside its range if your scales or
-samples may be off.
+kilograms unblended. That's often right at a limit, so give margins (below) if the buyer's tester
+may not agree with yours.
 
 ```
 $ tmp/main blend examples/buyer.json examples/farm.csv north south --kg 25000
@@ -54,6 +54,65 @@ several seconds on the example's table, and about a minute on 15 grades with six
 It exits with 1 for a bad file or a blend that can't be made, 2 for a wrong command line, and 3 if
 its output was lost.
 
+## Margins
+Both commands take `--protein-margin`, `--moisture-margin` and `--undersized-margin`, which say how
+far the buyer's tester may be from your readings. Each is 0 to 5 percentage points, with up to four
+places. Giving any of them, even as 0, adds what follows, and those left out are 0.
+
+The buyer may find each reading anywhere within its margin of your unrounded one, and then rounds it
+as the table says. A grade is safe if every such finding meets its limits, and its safe price is the
+lowest that it pays for any of them. The **safe grade** is the one with the highest safe price. "At
+risk" is the payment, less the payment at the safe price.
+
+```
+$ tmp/main loads examples/buyer.json examples/farm.csv \
+    --protein-margin 0.2 --moisture-margin 0.2 --undersized-margin 0.5
+Load       kg  Protein  Moisture  Undersized  Grade        Price   Payment  Safe grade  Safe price  At risk  Old grade   Old price  Disappoints
+north  18,000    14.2%     11.8%        3.1%  Hard        346.00  6,228.00  Hard            345.00    18.00  Hard           340.00
+south  40,000     8.8%     11.2%        2.4%  Feed        230.00  9,200.00  Feed            230.00     0.00  Feed           230.00
+creek  24,500    12.9%     12.1%        4.2%  Standard    290.00  7,105.00  Standard        290.00     0.00  Hard           340.00  protein under 13%
+flat   26,000    10.4%     13.1%        3.6%  Standard    290.00  7,540.00  Standard        290.00     0.00  Noodle         330.00  moisture over 12.5%
+ridge  22,000    13.1%     13.3%        4.0%  Hard        334.10  7,350.20  Standard        290.00   970.20  Hard           340.00  deductions
+gully   9,000    11.0%     14.6%        6.5%  (rejected)    0.00      0.00  (rejected)        0.00     0.00  (rejected)       0.00
+
+The old estimate disappoints on 3 of 6 loads.
+At risk within the margins: 988.20.
+```
+
+**This errs low for wheat astride two grades.** If one grade ends at 10.5% protein and another
+starts at 10.6%, wheat at 10.55% may get either, but neither is safe. It's shown with a lower grade
+that is safe, or as `(rejected)` at 0.00, though the buyer would pay for it either way.
+
+With margins, a blend's ranges show their safe grade and safe price too. A mix is suggested only if
+its grade and its safe grade are each an upgrade for one of the bins, and it's the one that gains
+most at its safe price. The bins are still counted at their ordinary grades and prices. If there
+would be a suggestion without margins, the last line gives its gain, to show what caution costs.
+
+```
+$ tmp/main blend examples/buyer.json examples/farm.csv north south --kg 25000 \
+    --protein-margin 0.2 --moisture-margin 0.2 --undersized-margin 0.5
+...
+Suggested blend: 3,936 kg of north and 21,064 kg of south.
+It's Noodle, with 9.7% protein, 11.3% moisture, 2.5% undersized.
+It earns 8,250.00, against 6,206.58 unblended.
+Within the margins it's safe as Noodle, and earns at least 8,250.00.
+With no margins, the best mix gains 2,150.84.
+```
+
+A blend takes three to five times as long with margins, however wide they are. 25,000 kg still takes
+a moment, or about two seconds on 15 grades with 200 adjustments each.
+
+## What it doesn't allow for
+- **Only the load size that you ask for is tried.** "No mix" doesn't rule out a smaller load that
+  gains, so try another `--kg` if your better bin is small.
+- **Protein isn't corrected for moisture.** A blend's readings are plain averages by weight. If your
+  buyer states protein at a fixed moisture, a blend of wet and dry wheat may miss a limit that it's
+  shown to meet.
+- **Rejected wheat counts as worth nothing.** If you could sell it elsewhere, the gain from blending
+  it is overstated.
+- **The old estimator was written from a description,** and not from the farm's own source. Its
+  answers may differ from those of the program that you used.
+
 ## The files
 **Loads and bins** are CSV with the columns name, kg, protein, moisture and undersized. Weights are
 whole kilograms, up to 100,000,000. Readings are percentages with up to four places, so give them as
@@ -82,13 +141,20 @@ the report prints.
 - A payment is the price times the weight, to the nearest cent. A higher price never pays less.
 - A suggested blend is in whole kilograms, fills the load, and takes no more than either bin holds.
   For at least one bin it's another grade at a higher price, and it earns more than its wheat would
-  unblended. No other upgrade gains more, or as much with less of the first bin, and there's a
-  suggestion whenever one gains anything.
+  unblended. Without margins, no other upgrade gains more, or as much with less of the first bin,
+  and there's a suggestion whenever one gains anything.
+- If the buyer's readings are within your margins, a load or a mix is never paid less than its safe
+  price. That price is exactly the lowest that the safe grade pays for any such readings. No safe
+  grade has a higher one, a tie goes to the first, and it's rejected only if no grade is safe.
+- A blend that's suggested with margins earns more than its wheat would unblended, whatever the
+  buyer finds within them. Its safe grade is an upgrade too. No other such mix has a greater safe
+  gain, or the same with less of the first bin, and there's a suggestion whenever one gains.
+- Margins of zero make the safe grade and price the ordinary ones, and give the same suggestion.
 - A load or a mix is judged to disappoint exactly when the buyer's price is below the old promise.
   The reason is the first limit of the promised grade that's missed, or deductions if none is.
   Finding that promise is only tested.
-- A range's grade, upgrades, warning and reason are right for every kilogram in it. Its two prices
-  are the lowest and the highest that its mixes get.
+- A range's grade, safe grade, upgrades, warning and reason are right for every kilogram in it. Its
+  two prices are the lowest and the highest that its mixes get, and so are its two safe prices.
 - No input makes the Stet code's weights or prices overflow.
 
 ## What's checked on every call
@@ -102,8 +168,12 @@ mix the bins allow is in exactly one range, and that no other mix is in any.
 - Reading the files and the command line, telling names apart, finding a bin by its name, and
   refusing to blend a bin with itself.
 - The printed reports: which values go in each row and sentence, the count of disappointments, the
-  "Careful" lines, and that the ranges are in order and each differs from its neighbors.
+  "Careful" lines, what's at risk and its total, the gain with no margins, and that the ranges are
+  in order and each differs from its neighbors.
 
-Both reports are compared, whole, with ones written from a slow model. Its generated tables have
-four grades, its readings are from 10% to 12%, and its blends weigh up to 600 kg. Beyond those there
-are only examples. test/largest.sh runs the heaviest blend on a table of two grades.
+Both reports are compared, whole, with ones written from a slow model, with margins and without. Its
+generated tables have four grades, its readings are from 10% to 12%, and its blends weigh up to 600
+kg. It tries every finding, so its margins there are at most two units of the table's last place.
+Beyond those there are only examples, and safe prices with one margin of up to a point.
+test/largest.sh runs the heaviest blend on a table of two grades, and test/widest_margins.sh a
+truckload with the widest margins.
