@@ -10,6 +10,8 @@ import ./safety { SafeTable }
 // It takes a kilogram from each bin to make a blend.
 pub type LoadKg = Kg where it >= 2
 
+pub type Trucks = Int where 1 <= it <= 1000
+
 pub type Blend {
   pub readonly table: Table,
   pub readonly first: Lot,
@@ -230,4 +232,63 @@ pub proof fn zero_margins_change_no_suggestion(blend: Blend) {
 
   plain = blend.without_margins()
   prove every first_kg in 0..=blend.kg { blend.true_gain(first_kg) == plain.true_gain(first_kg) }
+}
+
+// What several trucks of one mix take and earn. `safe_paid` is none if there are no margins.
+pub data Totals { first_kg: Kg, second_kg: Kg, paid: Money, paid_apart: Money, safe_paid: Money? }
+
+// The trucks need more of a bin than it holds.
+pub data Shortage { bin: Lot, trucks: Trucks, needed_kg: Int }
+
+fn kg_for_trucks(bin: Lot, kg_each: Kg, trucks: Trucks) -> Kg {
+  claim succeeds == (kg_each * trucks <= bin.kg)
+  claim if succeeds { result == kg_each * trucks }
+
+  needed_kg = kg_each * trucks
+  if needed_kg > bin.kg { fail Shortage { bin, trucks, needed_kg } }
+  needed_kg
+}
+
+// The buyer pays for each truck by itself, so a payment is rounded before it's multiplied.
+pub fn Blend.totals(self, mix: Mix, trucks: Trucks) -> Totals {
+  require mix.kg() == @kg
+
+  // All the trucks together take no more than either bin holds, and nothing else is refused.
+  claim if succeeds {
+    result.first_kg <= @first.kg and result.second_kg <= @second.kg
+  }
+
+  claim if fails {
+    mix.first_kg * trucks > @first.kg or mix.second_kg * trucks > @second.kg
+  }
+
+  // Each total is exactly one truck's figure times the number of trucks.
+  claim if succeeds {
+    result.first_kg == mix.first_kg * trucks and result.second_kg == mix.second_kg * trucks
+  }
+
+  claim if succeeds {
+    blended = payment(price_of(@table.best_offer(@true_readings(mix.first_kg))), @kg)
+    first_alone = payment(price_of(@first_offer), mix.first_kg)
+    second_alone = payment(price_of(@second_offer), mix.second_kg)
+    result.paid.units == blended.units * trucks
+      and result.paid_apart.units == (first_alone.units + second_alone.units) * trucks
+  }
+
+  claim if succeeds {
+    safe = payment(price_of(@true_safe_offer(mix.first_kg)), @kg)
+    if @safe_table is none {
+      result.safe_paid is none
+    } else {
+      result.safe_paid is some(total) and total.units == safe.units * trucks
+    }
+  }
+
+  Totals {
+    first_kg: kg_for_trucks(@first, mix.first_kg, trucks),
+    second_kg: kg_for_trucks(@second, mix.second_kg, trucks),
+    paid: payment(price_of(@offer_at(mix.first_kg)), @kg) * trucks,
+    paid_apart: @payment_apart(mix) * trucks,
+    safe_paid: @safe_table.map(_ => payment(price_of(@safe_offer_at(mix.first_kg)), @kg) * trucks),
+  }
 }

@@ -89,3 +89,34 @@ test "bins that can't fill the load are refused" {
   expect Blend(table, bin(0, wheat(9)), bin(1000, wheat(9)), 1000) fails :empty_bin(_)
   expect Blend(table, bin(1000, wheat(9)), bin(0, wheat(9)), 1000) fails :empty_bin(_)
 }
+
+test "totals multiply payments that have already been rounded" {
+  blend = Blend(sample_table(), bin(600_000, wheat(14.2)), bin(500_000, wheat(12)), 1001)
+
+  // One truck earns 340.5 * 1.001 = 340.8405, against 173.346 and 145.00 for its parts.
+  expect blend.totals(Mix { first_kg: 501, second_kg: 500 }, 1000) == Totals {
+    first_kg: 501_000,
+    second_kg: 500_000,
+    paid: 340_840,
+    paid_apart: 318_350,
+    safe_paid: none,
+  }
+}
+
+test "with margins, there's a total at the safe price too" {
+  blend = Blend(sample_table(), bin(3000, wheat(14)), bin(3000, wheat(12)), 1000, within(0.2))
+  totals = blend.totals(Mix { first_kg: 575, second_kg: 425 }, 3)
+  expect (totals.paid, totals.safe_paid) == (1023, 1020)
+}
+
+fn totals_for_three(first_holds: Kg, second_holds: Kg) -> Totals {
+  blend = Blend(sample_table(), bin(first_holds, wheat(14)), bin(second_holds, wheat(12)), 1000)
+  blend.totals(Mix { first_kg: 475, second_kg: 525 }, 3)
+}
+
+test "the trucks may empty the bins, but may not need a kilogram more" {
+  emptied = totals_for_three(1425, 1575)
+  expect (emptied.first_kg, emptied.second_kg) == (1425, 1575)
+  expect totals_for_three(1424, each(1574, 9000)) fails Shortage { needed_kg: 1425, .. }
+  expect totals_for_three(9000, 1574) fails Shortage { needed_kg: 1575, .. }
+}
