@@ -1,5 +1,5 @@
 // wheat loads TABLE LOADS [MARGINS]
-// wheat blend TABLE BINS FIRST SECOND --kg KG [MARGINS]
+// wheat blend TABLE BINS FIRST SECOND --kg KG [--trucks N] [MARGINS]
 //
 // Reads the files, and prints the report that the command asks for.
 must only panic explicitly
@@ -7,7 +7,7 @@ must only panic explicitly
 import cli
 import io
 import system
-import ./blends { Blend, LoadKg }
+import ./blends { Blend, LoadKg, Trucks }
 import ./grades { Table }
 import ./lots { Lot }
 import ./names
@@ -21,7 +21,8 @@ type Command =
   | blend(table: cli.File, bins: cli.File, first: Text, second: Text, BlendOptions, MarginOptions)
 
 data BlendOptions {
-  kg: LoadKg,  // the weight of the load to fill
+  kg: LoadKg,       // the weight of the load to fill
+  trucks: Trucks?,  // add the totals for this many such loads
 }
 
 data MarginOptions {
@@ -31,7 +32,7 @@ data MarginOptions {
 }
 
 Command is cli.Cli
-BlendOptions is cli.Cli { kg as "--kg KG" }
+BlendOptions is cli.Cli { kg as "--kg KG", trucks as "--trucks N" }
 
 MarginOptions is cli.Cli {
   protein as "--protein-margin POINTS",
@@ -95,12 +96,21 @@ fn choose_blend(
   }
 }
 
+fn report_blend(blend: Blend, trucks: Trucks?) -> Text {
+  report.for_blend(blend, trucks) catch blends.Shortage(short) {
+    held = "the bin {short.bin.name} holds only {short.bin.kg.with_commas()} kg"
+    needed = "{short.trucks.with_commas()} trucks of the suggested mix need"
+    fail BadInput { message: "{held}, but {needed} {short.needed_kg.with_commas()} kg" }
+  }
+}
+
 fn run(command: Command) -> Text {
   match command {
     :loads(table, loads, given) =>
       report.for_loads(read_table(table), read_lots(loads), given.margins())
-    :blend(table, bins, first, second, options, given) => report.for_blend(
-      choose_blend(read_table(table), read_lots(bins), first, second, options.kg, given.margins())
+    :blend(table, bins, first, second, options, given) => report_blend(
+      choose_blend(read_table(table), read_lots(bins), first, second, options.kg, given.margins()),
+      options.trucks,
     )
   }
 }

@@ -259,3 +259,83 @@ test "a mix's grade may upgrade one bin, and its safe grade the other" with scen
       == CommandResult { stdout: crossed_blend_report.utf8_lossy() }
   })
 }
+
+fn with_large_bins(scene: fn()) {
+  with_examples(() => {
+    write_file(
+      "farm.csv",
+      """
+        name,kg,protein,moisture,undersized
+        east,150000,14.2,11.8,3.1
+        west,200000,8.8,11.2,2.4
+        high,180000,14.6,13.3,3.0
+        low,160000,12.1,12.4,4.1
+        creek,90000,12.4,12.1,4.2
+        silo,3000000,13.9,12.9,3.3
+        bunker,4000000,12.2,13.2,4.4
+        """,
+    )
+    scene()
+  })
+}
+
+const trucks_report: [u8] = embed "../test/trucks_blend.out"
+const most_trucks_report: [u8] = embed "../test/most_trucks_blend.out"
+
+test "with trucks, the report ends with their totals" with scenarios {
+  with_large_bins(() => {
+    expect run_blend("east west --kg 25000 --trucks 3")
+      == CommandResult { stdout: trucks_report.utf8_lossy() }
+    expect run_blend("silo bunker --kg 2777 --trucks 1000")
+      == CommandResult { stdout: most_trucks_report.utf8_lossy() }
+  })
+}
+
+const trucks_margin_report: [u8] = embed "../test/trucks_margin_blend.out"
+const one_truck_report: [u8] = embed "../test/one_truck_blend.out"
+
+test "with trucks and margins, the safe total comes last" with scenarios {
+  with_large_bins(() => {
+    expect run_blend("low high --kg 24333 --protein-margin 0.2 --moisture-margin 0.2 --trucks 6")
+      == CommandResult { stdout: trucks_margin_report.utf8_lossy() }
+    expect run_blend("west east --kg 25000 {usual_margins} --trucks 1")
+      == CommandResult { stdout: one_truck_report.utf8_lossy() }
+  })
+}
+
+const trucks_no_mix_report: [u8] = embed "../test/trucks_no_mix_blend.out"
+const trucks_unsafe_report: [u8] = embed "../test/trucks_unsafe_blend.out"
+
+test "with no suggestion there are no totals, and no bin runs short" with scenarios {
+  with_large_bins(() => {
+    expect run_blend("low creek --kg 25000 --trucks {each(2, 1000)}")
+      == CommandResult { stdout: trucks_no_mix_report.utf8_lossy() }
+    expect run_blend("east west --kg 25000 --protein-margin 3 --trucks 4")
+      == CommandResult { stdout: trucks_unsafe_report.utf8_lossy() }
+  })
+}
+
+test "trucks that need more than a bin holds are refused" with scenarios {
+  with_large_bins(() => {
+    expect run_blend("east west --kg 25000 --trucks 9").stdout
+      .contains("For 9 trucks: 27,090 kg of east and 197,910 kg of west.\n")
+    expect run_blend("{each("east west", "west east")} --kg 25000 --trucks 10") == refused(
+      "the bin west holds only 200,000 kg, but 10 trucks of the suggested mix need 219,900 kg"
+    )
+    expect run_blend("east west --kg 25000 {usual_margins} --trucks 1000") == refused(
+      "the bin east holds only 150,000 kg, but 1,000 trucks of the suggested mix need 3,936,000 kg"
+    )
+  })
+}
+
+test "trucks are a whole number from 1 to 1,000, and only for a blend" with scenarios {
+  with_large_bins(() => {
+    wrong = ["0", "1001", "-1", "2.5", "some", "99999999999999999999", ""].map(
+      trucks => run_blend("east west --kg 100 --trucks {trucks}")
+    )
+    for result in wrong + [run_command("loads buyer.json farm.csv --trucks 2")] {
+      expect (result.exit_code, result.stdout) == (2, "")
+      expect result.stderr.contains("--trucks")
+    }
+  })
+}

@@ -1,6 +1,6 @@
 // Words the results for the farmer.
 import unicode { Align }
-import ./blends { Blend }
+import ./blends { Blend, Trucks }
 import ./comparison { Letdown }
 import ./grades { Grade, Limit, Money, Offer, Table, payment, price_of, rejected_label }
 import ./lots { Lot }
@@ -42,13 +42,16 @@ pub fn for_loads(table: Table, lots: [Lot], margins: Margins? = none) -> Text {
   format_table(columns + promise_columns, rows) + summary
 }
 
-pub fn for_blend(blend: Blend) -> Text {
+// Fails if the bins can't fill that many trucks with the suggested mix.
+pub fn for_blend(blend: Blend, trucks: Trucks? = none) -> Text {
+  suggestion = blend.suggest()
+  totals = totals_text(blend, suggestion, trucks)
   bins = format_table(lot_columns("Bin"), [
     lot_cells(blend.table, blend.first),
     lot_cells(blend.table, blend.second),
   ])
 
-  "{bins}\n{ranges_text(blend)}\n{suggestion_text(blend)}"
+  "{bins}\n{ranges_text(blend)}\n{suggestion_text(blend, suggestion)}{totals}"
 }
 
 fn ranges_text(blend: Blend) -> Text {
@@ -104,19 +107,19 @@ fn span(from: Str, to: Str) -> Text {
   if from == to { from } else { "{from} to {to}" }
 }
 
-fn suggestion_text(blend: Blend) -> Text {
+fn suggestion_text(blend: Blend, suggestion: Mix?) -> Text {
   if blend.safe_table is not none {
-    return safe_suggestion_text(blend) + caution_cost_text(blend)
+    return safe_suggestion_text(blend, suggestion) + caution_cost_text(blend)
   }
 
-  mix = blend.suggest()
+  mix = suggestion
     else return "No mix both reaches a better grade and earns more than its wheat would unblended.\n"
 
   mix_text(blend, mix)
 }
 
-fn safe_suggestion_text(blend: Blend) -> Text {
-  mix = blend.suggest()
+fn safe_suggestion_text(blend: Blend, suggestion: Mix?) -> Text {
+  mix = suggestion
     else return "No mix safely reaches a better grade and earns more than its wheat would unblended.\n"
 
   offer = blend.safe_offer_at(mix.first_kg)
@@ -139,10 +142,8 @@ fn mix_text(blend: Blend, mix: Mix) -> Text {
     "{reading_text(blend.table.rounding, readings, measure)} {measure.name}"
   })
 
-  first = "{mix.first_kg.with_commas()} kg of {blend.first.name}"
-  second = "{mix.second_kg.with_commas()} kg of {blend.second.name}"
   paid = money(payment(price_of(offer), blend.kg))
-  var text = "Suggested blend: {first} and {second}.\n"
+  var text = "Suggested blend: {weights_text(blend, mix.first_kg, mix.second_kg)}.\n"
   text.add("It's {grade_name(blend.table, offer?.grade)}, with {reading_texts.join(", ")}.\n")
   text.add("It earns {paid}, against {money(blend.payment_apart(mix))} unblended.\n")
 
@@ -156,6 +157,26 @@ fn mix_text(blend: Blend, mix: Mix) -> Text {
   }
 
   text
+}
+
+fn totals_text(blend: Blend, suggestion: Mix?, given: Trucks?) -> Text {
+  (some(mix), some(trucks)) = (suggestion, given) else return ""
+  totals = blend.totals(mix, trucks)
+  weights = weights_text(blend, totals.first_kg, totals.second_kg)
+  var text = "For {trucks.with_noun("truck", "trucks").with_commas()}: {weights}.\n"
+  text.add("In all that earns {money(totals.paid)}, ")
+  text.add("against {money(totals.paid_apart)} unblended.\n")
+  if totals.safe_paid is some(paid) {
+    text.add("Within the margins that earns at least {money(paid)}.\n")
+  }
+
+  text
+}
+
+fn weights_text(blend: Blend, first_kg: Kg, second_kg: Kg) -> Text {
+  first = "{first_kg.with_commas()} kg of {blend.first.name}"
+  second = "{second_kg.with_commas()} kg of {blend.second.name}"
+  "{first} and {second}"
 }
 
 type Column = (Text, Align)

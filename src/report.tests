@@ -1,5 +1,6 @@
 // Compares what's printed with a report that's written from the slow model. Nothing here calls the
 // helpers of report.stet.
+import ./blends { Shortage }
 import ./grades { Adjustment }
 import ./samples { table_of, wheat, within }
 import ./model { DrawnBin, DrawnBlend, DrawnMargin, DrawnTable, Part, Quote }
@@ -262,6 +263,62 @@ test "the report on a blend with margins agrees with the model" (
   margins = model.margins_for(drawn.table.rounding, drawn_margins)
   blend = drawn.build(margins)
   expect for_blend(blend) == expected_for_blend(blend, margins)
+}
+
+fn expected_totals(blend: Blend, parts: [Part], trucks: Int, given: Margins?) -> Text {
+  count: Text = match trucks {
+    1 => "1 truck"
+    1000 => "1,000 trucks"
+    else => "{trucks} trucks"
+  }
+
+  kg = parts.map(part => (part.1 * trucks).with_commas())
+  blended = cents_text(model.model_earnings(blend.table, parts) * trucks)
+  apart = cents_text(model.model_earnings_apart(blend.table, parts) * trucks)
+  text = "For {count}: {kg[0]} kg of east and {kg[1]} kg of west.\n"
+    + "In all that earns {blended}, against {apart} unblended.\n"
+  safe = model.model_safe_offer(blend.table, parts, given else return text)
+  at_least = cents_text(model.model_payment(safe.cents, blend.kg) * trucks)
+  text + "Within the margins that earns at least {at_least}.\n"
+}
+
+test "trucks add just the model's totals to the report, unless a bin runs short" (
+  drawn: DrawnBlend,
+  drawn_margins: [DrawnMargin; 3]?,
+  trucks: Trucks,
+) {
+  given = drawn_margins.map(margins => model.margins_for(drawn.table.rounding, margins))
+  small = drawn.build()
+
+  // The drawn bins are each truck's share. The suggestion may or may not need more than that.
+  (east, west) = (small.first, small.second)
+  blend = Blend(
+    small.table,
+    Lot { ..east, kg: east.kg * trucks },
+    Lot { ..west, kg: west.kg * trucks },
+    small.kg,
+    given,
+  )
+
+  suggestion = match given {
+    some(margins) => model.model_safe_suggestion(blend, margins)
+    none => model.model_suggestion(blend)
+  }
+
+  first_kg = suggestion else {
+    expect for_blend(blend, trucks) == for_blend(blend)
+    return
+  }
+
+  parts = model.parts_of(blend, first_kg)
+  if parts[0].1 > east.kg {
+    expect for_blend(blend, trucks) fails Shortage { bin: Lot { name: "east", .. }, .. }
+  } else if parts[1].1 > west.kg {
+    expect for_blend(blend, trucks) fails Shortage { bin: Lot { name: "west", .. }, .. }
+  } else {
+    totals = expected_totals(blend, parts, trucks, given)
+    expect for_blend(blend, trucks) == for_blend(blend) + totals
+  }
 }
 
 // Generated tables have no band that's one kilogram wide, and no limit finer than a tenth.
