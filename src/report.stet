@@ -108,6 +108,8 @@ fn span(from: Str, to: Str) -> Text {
 }
 
 fn suggestion_text(blend: Blend, suggestion: Mix?) -> Text {
+  proved require suggestion == blend.suggest()
+
   if blend.safe_table is not none {
     return safe_suggestion_text(blend, suggestion) + caution_cost_text(blend)
   }
@@ -119,6 +121,8 @@ fn suggestion_text(blend: Blend, suggestion: Mix?) -> Text {
 }
 
 fn safe_suggestion_text(blend: Blend, suggestion: Mix?) -> Text {
+  proved require suggestion == blend.suggest()
+
   mix = suggestion
     else return "No mix safely reaches a better grade and earns more than its wheat would unblended.\n"
 
@@ -160,6 +164,8 @@ fn mix_text(blend: Blend, mix: Mix) -> Text {
 }
 
 fn totals_text(blend: Blend, suggestion: Mix?, given: Trucks?) -> Text {
+  proved require suggestion == blend.suggest()
+
   (some(mix), some(trucks)) = (suggestion, given) else return ""
   totals = blend.totals(mix, trucks)
   weights = weights_text(blend, totals.first_kg, totals.second_kg)
