@@ -45,3 +45,11 @@ expect_line 'Suggested blend: 57,500,000 kg of high and 42,500,000 kg of low.'
 expect_line 'With no margins, the best mix gains 2,625,000.00.'
 "$PROGRAM" loads buyer.json loads.csv --protein-margin 0.2 > out
 expect_line 'At risk within the margins: 6,250,000.00.'
+
+# A thousand trucks that take nearly all of a full bin, and then a thousand that would take more.
+"$PROGRAM" blend buyer.json bins.csv high low --kg 190000 --trucks 1000 > out
+expect_line 'For 1,000 trucks: 90,250,000 kg of high and 99,750,000 kg of low.'
+expect_line 'In all that earns 64,600,000.00, against 59,612,500.00 unblended.'
+"$PROGRAM" blend buyer.json bins.csv high low --kg 200000 --trucks 1000 > out 2>&1 || echo "exit $?" >> out
+expect_line 'wheat: the bin low holds only 100,000,000 kg, but 1,000 trucks of the suggested mix need 105,000,000 kg'
+expect_line 'exit 1'
