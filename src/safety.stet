@@ -54,6 +54,7 @@ fn dips_of(grade: Grade, roundings: Roundings) -> List<Point> {
   var dips = List<Point>()
   adjustments = grade.bonuses + grade.deductions
   for at, adjustment in adjustments {
+    // Every dip beside the corners of an earlier adjustment has been kept.
     invariant every done in adjustments[..at] { has_dips_beside(dips, grade, roundings, done) }
 
     measure = adjustment.reading
