@@ -25,8 +25,7 @@
 9. Margins of zero give the same grades, prices and suggestion as no margins.
 10. Each total for several trucks is exactly the figure shown for one truck times the number of
     trucks, to the kilogram and the cent.
-11. Without `--trucks`, no totals are added, and every answer is as it was
-    before that option, and as fast.
+11. Without `--trucks`, every answer is as it was before that option, and as fast.
 
 ## Other rules
 - The old estimator rounds to hundredths and then to tenths, finds a rung for each reading
@@ -64,5 +63,4 @@
   are about its ordinary grade. A range also ends where its safe grade changes.
 - The ranges and the suggestion are worked out for one truck, whatever `--trucks` says. So a report
   with no suggestion is printed even if the bins couldn't fill that many trucks.
-- If the trucks need more than a bin holds, nothing is printed but a message that names the bin, and
-  the exit code is 1. If both bins are short, it names the first. Emptying a bin exactly is allowed.
+- The trucks may empty a bin exactly. If both bins are too small for them, the first is named.

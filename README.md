@@ -102,6 +102,31 @@ With no margins, the best mix gains 2,150.84.
 A blend takes three to five times as long with margins, however wide they are. 25,000 kg still takes
 a moment, or about two seconds on 15 grades with 200 adjustments each.
 
+## Several trucks
+With `--trucks N`, from 1 to 1,000, a suggestion ends with the totals for that many trucks of the
+same mix. `--kg` and the earlier lines are still about one truck. The buyer pays for each truck by
+itself, so each total is one truck's figure times N, with no more rounding. With margins, a third
+line gives the least that they earn within them.
+
+```
+$ tmp/main blend examples/buyer.json examples/farm.csv north south --kg 12000 --trucks 3
+...
+Suggested blend: 1,445 kg of north and 10,555 kg of south.
+It's Noodle, with 9.5% protein, 11.3% moisture, 2.5% undersized.
+It earns 3,960.00, against 2,927.62 unblended.
+Careful: with 1 kg less of north in the load, it's Standard.
+For 3 trucks: 4,335 kg of north and 31,665 kg of south.
+In all that earns 11,880.00, against 8,782.86 unblended.
+```
+
+**The bins have to hold enough for all the trucks.** If they don't, it prints no report, and exits
+with 1. It doesn't look for another mix that would stretch further, though there may be one.
+
+```
+$ tmp/main blend examples/buyer.json examples/farm.csv north south --kg 25000 --trucks 3
+wheat: the bin south holds only 40,000 kg, but 3 trucks of the suggested mix need 65,970 kg
+```
+
 ## What it doesn't allow for
 - **Only the load size that you ask for is tried.** "No mix" doesn't rule out a smaller load that
   gains, so try another `--kg` if your better bin is small.
@@ -150,6 +175,9 @@ the report prints.
   buyer finds within them. Its safe grade is an upgrade too. No other such mix has a greater safe
   gain, or the same with less of the first bin, and there's a suggestion whenever one gains.
 - Margins of zero make the safe grade and price the ordinary ones, and give the same suggestion.
+- Each total for several trucks is exactly one truck's weight or payment times their number. The
+  trucks together take no more than either bin holds, and totals are refused only if they would.
+  That the earlier lines print those same figures for one truck is only tested.
 - A load or a mix is judged to disappoint exactly when the buyer's price is below the old promise.
   The reason is the first limit of the promised grade that's missed, or deductions if none is.
   Finding that promise is only tested.
@@ -168,12 +196,14 @@ mix the bins allow is in exactly one range, and that no other mix is in any.
 - Reading the files and the command line, telling names apart, finding a bin by its name, and
   refusing to blend a bin with itself.
 - The printed reports: which values go in each row and sentence, the count of disappointments, the
-  "Careful" lines, what's at risk and its total, the gain with no margins, and that the ranges are
-  in order and each differs from its neighbors.
+  "Careful" lines, what's at risk and its total, the gain with no margins, which bin is named
+  when the trucks need too much, and that the ranges are in order and each differs from its
+  neighbors.
 
 Both reports are compared, whole, with ones written from a slow model, with margins and without. Its
 generated tables have four grades, its readings are from 10% to 12%, and its blends weigh up to 600
 kg. It tries every finding, so its margins there are at most two units of the table's last place.
-Beyond those there are only examples, and safe prices with one margin of up to a point.
-test/largest.sh runs the heaviest blend on a table of two grades, and test/widest_margins.sh a
-truckload with the widest margins.
+Beyond those there are only examples, and safe prices with one margin of up to a point. The totals
+for up to 1,000 trucks of such blends are compared with the model's too.
+test/largest.sh runs the heaviest blend and 1,000 trucks on a table of two grades, and
+test/widest_margins.sh a truckload with the widest margins.
