@@ -154,36 +154,50 @@ made up. A field that isn't listed here is refused.
 | `bonuses`, `deductions` | Each adds or takes `per_point` for every percentage point, pro rata, that a rounded `reading` is on one `side` (`above` or `below`) of `from`. It stops counting at `to`, if that's given |
 
 ## What's proved
-The proofs start from a table and readings that have already been read, and stop at the values that
-the report prints.
-- Each rounded reading is the exact reading of the load or blend, rounded once to the table's
-  places and in its mode. A blend never reads higher or lower than both of its bins.
+The proofs cover the calculations. Reading your files, getting the old estimator's promise, and
+putting the right figures in each line of the report are only tested.
+
+**Grades and prices**
+- Each reading of a load or a blend is rounded once from its exact value, as the table says. A blend
+  never reads higher or lower than both of its bins.
 - A load gets a grade only if it meets all of that grade's limits, and no grade that it meets pays
-  more. A tie goes to the first. It's rejected only if it meets none, and then earns nothing.
+  more. A tie goes to the first in the table. It's rejected only if it meets none, and then earns
+  nothing.
 - A price is the base price plus the bonuses and less the deductions, to the nearest cent and never
   below zero. It's under the base price only if a deduction applies, and over it only if a bonus
   does.
 - A payment is the price times the weight, to the nearest cent. A higher price never pays less.
-- A suggested blend is in whole kilograms, fills the load, and takes no more than either bin holds.
-  For at least one bin it's another grade at a higher price, and it earns more than its wheat would
-  unblended. Without margins, no other upgrade gains more, or as much with less of the first bin,
-  and there's a suggestion whenever one gains anything.
-- If the buyer's readings are within your margins, a load or a mix is never paid less than its safe
-  price. That price is exactly the lowest that the safe grade pays for any such readings. No safe
-  grade has a higher one, a tie goes to the first, and it's rejected only if no grade is safe.
-- A blend that's suggested with margins earns more than its wheat would unblended, whatever the
-  buyer finds within them. Its safe grade is an upgrade too. No other such mix has a greater safe
-  gain, or the same with less of the first bin, and there's a suggestion whenever one gains.
-- Margins of zero make the safe grade and price the ordinary ones, and give the same suggestion.
-- Each total for several trucks is exactly one truck's weight or payment times their number. The
-  trucks together take no more than either bin holds, and totals are refused only if they would.
-  That the earlier lines print those same figures for one truck is only tested.
-- A load or a mix is judged to disappoint exactly when the buyer's price is below the old promise.
-  The reason is the first limit of the promised grade that's missed, or deductions if none is.
-  Finding that promise is only tested.
-- A range's grade, safe grade, upgrades, warning and reason are right for every kilogram in it. Its
-  two prices are the lowest and the highest that its mixes get, and so are its two safe prices.
 - No input makes the Stet code's weights or prices overflow.
+
+**Blends**
+- A suggested blend is in whole kilograms, fills the load, and takes no more than either bin holds.
+- It's an upgrade: another grade, at a higher price, than at least one of the bins gets alone. At
+  your readings, it earns more than its wheat would unblended.
+- Without margins, it's the upgrade that gains most for that load size. A tie goes to the mix with
+  least of the first bin. There's a suggestion whenever an upgrade gains anything.
+- A range's grade, safe grade and upgrades are right for every mix in it. Its two prices are the
+  lowest and the highest that its mixes get, whichever mixes those are. So are its two safe prices.
+- Each total for several trucks is exactly one truck's weight or payment times their number. The
+  trucks together take no more than either bin holds, and are refused only if the suggested mix
+  would need more.
+
+**Margins**
+- If the buyer's readings are within your margins, a load or a mix is never paid less than its safe
+  price. That price is exactly the lowest that the safe grade pays for any such readings.
+- No other grade that's safe has a higher safe price, and a tie goes to the first in the table. The
+  safe grade is `(rejected)` only if no grade is safe.
+- If the buyer's readings are within your margins, a suggested blend earns more than the unblended
+  figure shown. That figure uses your own readings. A buyer who graded a bin higher than you do
+  might have paid more for the wheat unblended than for the blend.
+- Of the mixes whose grade and safe grade are both upgrades, the suggestion gains most at its safe
+  price. A tie goes to the mix with least of the first bin. There's a suggestion whenever one of
+  them gains anything at its safe price.
+- Margins of zero make the safe grade and price the ordinary ones, and give the same suggestion.
+
+**Warnings about the old estimator**
+- A load, or every mix in a range, is judged to disappoint exactly when the buyer's price is below
+  the old promise. The reason is the first limit of the promised grade that's missed, or deductions
+  if none is.
 
 ## What's checked on every call
 The C code has to answer once about each mix, in order, and stay on its ladder. Otherwise the
