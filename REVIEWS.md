@@ -55,3 +55,62 @@ The owner has already settled these gaps, which were tried again:
 - A gain within one grade isn't suggested. Equal parts of the bins in 4 would gain 125.00.
 
 The old estimator couldn't be compared with the farm's own, whose source isn't here.
+
+## 2027-01-09, of 6d0140d
+**No bug was found.** This review looked where the one above didn't. It didn't check README.md's
+list of what's proved again.
+
+### What was tried
+- 1,000 generated blends of real truckloads, from 8,000 to 45,000 kg, against a new model in exact
+  integers. They had 2 to 12 grades, up to six adjustments a grade and every rounding mode, and half
+  had margins of up to two points. Every range and sentence agreed.
+- Rule 11, against a build from before `--trucks` (4b86cc9). Those 1,000 reports were the same to
+  the byte, and 30,000 tonnes took as long, with margins and without.
+- The C estimator's process: killed, paused for 15 seconds, and missing. A killed or missing one
+  gives an error and no report, and a pause changes nothing. Interrupting or killing the program
+  leaves nothing running.
+- Running it through a link, with no environment, with its streams closed, and 40 times at once.
+  Replacing its files during a blend, and piping a report back in.
+- Numbers with exponents, signs, many digits or values that would wrap, JSON nulls and strings in
+  place of numbers, and a spreadsheet's blank rows. Each was read rightly or refused, and blank rows
+  were skipped. Bins named like paths, numbers or commands were found.
+
+### For the owner to decide
+These aren't counted as bugs, and those of the review above are still open. The table is
+examples/buyer.json, and north, south and creek are from examples/farm.csv.
+
+1. **One kilogram can turn a suggestion's gain into a loss, with no "Careful" line.** Set protein's
+   `places` to 0, and blend `a,25000,15.5,11,3` and `b,25000,11.4,11,3` with `--kg 25000`. It
+   suggests 18,903 kg of a, for 8,750.00 against 8,628.06 unblended. With 18,902 kg it's still Hard,
+   but loses a point of bonus, and earns 8,625.00 against 8,628.04. Of the 311 generated suggestions
+   without margins, 8 were like this. NOTES.md gives the line only for a change of grade. Should a
+   fall in price get one too?
+2. **A safe suggestion can be one kilogram from unsafe, with no "Careful" line.** `north south --kg
+   25000 --protein-margin 0.2` suggests 3,936 kg of north, which "earns at least 8,250.00". With
+   3,935 kg, a buyer within that margin may pay 7,250.00. The ranges show this, and NOTES.md keeps
+   the line for the ordinary grade. Should the safe grade get one, since margins don't allow for
+   the scales?
+3. **Ditto marks in an extra column drop a load without a warning.** This file gives a report on a
+   and b, and exits with 0. It's valid CSV, in which the row for c is inside b's note. Should a cell
+   that runs over a line be refused?
+   ```
+   name,kg,protein,moisture,undersized,note
+   a,18000,14.2,11.8,3.1,dry
+   b,20000,14.2,11.8,3.1,"
+   c,21000,14.2,11.8,3.1,"
+   ```
+4. **An option that's given twice takes its last value, and no report says which margins it used.**
+   `loads` on examples/farm.csv with `--protein-margin 0.2 --moisture-margin 0.1` shows 988.20 at
+   risk. If the second is mistyped as `--protein-margin 0.1`, it shows 20.00. Should a repeat be
+   refused, or the margins be printed?
+5. **Readings written as fractions are graded without a warning.** `a,25000,0.142,0.118,0.031` is
+   Feed at 230.00, where 14.2%, 11.8% and 3.1% are Hard at 346.00. Should a moisture or protein that
+   no wheat could have be refused?
+6. **If two grades share a base price, the table's order changes the old grade and a warning's
+   reason.** Price Noodle at 340.00, like Hard. Creek is promised Hard, and fails for "protein under
+   13%". List Noodle first, and it's promised Noodle, and fails for "protein over 11.5%". The prices
+   and the count of warnings stay the same. NOTES.md doesn't say how the ladder breaks a tie. What
+   did the farm's own estimator do?
+
+README.md says that margins make a blend three to five times as slow. On one table of 15 grades with
+six adjustments each it was about six times: 5.4 seconds against 0.9, for 3,000 tonnes.
