@@ -20,6 +20,7 @@ pub type Blend {
   pub readonly first_offer: Offer?,
   pub readonly second_offer: Offer?,
   pub readonly safe_table: SafeTable?,  // It's none if the farmer gave no margins.
+  pub readonly trucks: Trucks?,         // It's none if the farmer didn't ask for totals.
 }
   claim @first.kg > 0 and @second.kg > 0 and @first.kg + @second.kg >= @kg
   claim @first_offer == @table.best_offer(@table.rounding.round_load(@first.readings))
@@ -34,13 +35,16 @@ pub fn Blend.new(
   second: Lot,
   kg: LoadKg,
   margins: Margins? = none,
+  trucks: Trucks? = none,
 ) -> Blend {
   claim succeeds == (first.kg > 0 and second.kg > 0 and first.kg + second.kg >= kg)
   claim if succeeds {
     result.table == table and result.first == first and result.second == second and result.kg == kg
   }
 
-  claim if succeeds { result.safe_table?.margins == margins }
+  claim if succeeds {
+    result.safe_table?.margins == margins and result.trucks == trucks
+  }
 
   if first.kg == 0 { fail Refusal.empty_bin(first.name) }
   if second.kg == 0 { fail Refusal.empty_bin(second.name) }
@@ -48,10 +52,16 @@ pub fn Blend.new(
   first_offer = table.offer_for_load(first.readings)
   second_offer = table.offer_for_load(second.readings)
   safe_table = margins.map(given => SafeTable(table, given))
-  Blend { table, first, second, kg, first_offer, second_offer, safe_table }
+  Blend { table, first, second, kg, first_offer, second_offer, safe_table, trucks }
 }
 
 pub fn Blend.without_margins(self) -> Blend { Blend { ..self, safe_table: none } }
+
+pub fn Blend.truck_count(self) -> Trucks {
+  claim if @trucks is some(given) { result == given } else { result == 1 }
+
+  @trucks else 1
+}
 
 // The least and the most that the first bin can give.
 pub fn Blend.least(self) -> Kg { max(1, @kg - @second.kg) }
@@ -250,7 +260,7 @@ fn kg_for_trucks(bin: Lot, kg_each: Kg, trucks: Trucks) -> Kg {
 }
 
 // The buyer pays for each truck by itself, so a payment is rounded before it's multiplied.
-pub fn Blend.totals(self, mix: Mix, trucks: Trucks) -> Totals {
+pub fn Blend.totals(self, mix: Mix) -> Totals {
   require mix.kg() == @kg
 
   // All the trucks together take no more than either bin holds, and nothing else is refused.
@@ -259,20 +269,21 @@ pub fn Blend.totals(self, mix: Mix, trucks: Trucks) -> Totals {
   }
 
   claim if fails {
-    mix.first_kg * trucks > @first.kg or mix.second_kg * trucks > @second.kg
+    mix.first_kg * @truck_count() > @first.kg or mix.second_kg * @truck_count() > @second.kg
   }
 
   // Each total is exactly one truck's figure times the number of trucks.
   claim if succeeds {
-    result.first_kg == mix.first_kg * trucks and result.second_kg == mix.second_kg * trucks
+    result.first_kg == mix.first_kg * @truck_count()
+      and result.second_kg == mix.second_kg * @truck_count()
   }
 
   claim if succeeds {
     blended = payment(price_of(@table.best_offer(@true_readings(mix.first_kg))), @kg)
     first_alone = payment(price_of(@first_offer), mix.first_kg)
     second_alone = payment(price_of(@second_offer), mix.second_kg)
-    result.paid.units == blended.units * trucks
-      and result.paid_apart.units == (first_alone.units + second_alone.units) * trucks
+    result.paid.units == blended.units * @truck_count()
+      and result.paid_apart.units == (first_alone.units + second_alone.units) * @truck_count()
   }
 
   claim if succeeds {
@@ -280,10 +291,11 @@ pub fn Blend.totals(self, mix: Mix, trucks: Trucks) -> Totals {
     if @safe_table is none {
       result.safe_paid is none
     } else {
-      result.safe_paid is some(total) and total.units == safe.units * trucks
+      result.safe_paid is some(total) and total.units == safe.units * @truck_count()
     }
   }
 
+  trucks = @truck_count()
   Totals {
     first_kg: kg_for_trucks(@first, mix.first_kg, trucks),
     second_kg: kg_for_trucks(@second, mix.second_kg, trucks),

@@ -91,10 +91,11 @@ test "bins that can't fill the load are refused" {
 }
 
 test "totals multiply payments that have already been rounded" {
-  blend = Blend(sample_table(), bin(600_000, wheat(14.2)), bin(500_000, wheat(12)), 1001)
+  (first, second) = (bin(600_000, wheat(14.2)), bin(500_000, wheat(12)))
+  blend = Blend(sample_table(), first, second, 1001, trucks: 1000)
 
   // One truck earns 340.5 * 1.001 = 340.8405, against 173.346 and 145.00 for its parts.
-  expect blend.totals(Mix { first_kg: 501, second_kg: 500 }, 1000) == Totals {
+  expect blend.totals(Mix { first_kg: 501, second_kg: 500 }) == Totals {
     first_kg: 501_000,
     second_kg: 500_000,
     paid: 340_840,
@@ -104,14 +105,15 @@ test "totals multiply payments that have already been rounded" {
 }
 
 test "with margins, there's a total at the safe price too" {
-  blend = Blend(sample_table(), bin(3000, wheat(14)), bin(3000, wheat(12)), 1000, within(0.2))
-  totals = blend.totals(Mix { first_kg: 575, second_kg: 425 }, 3)
+  blend = Blend(sample_table(), bin(3000, wheat(14)), bin(3000, wheat(12)), 1000, within(0.2), 3)
+  totals = blend.totals(Mix { first_kg: 575, second_kg: 425 })
   expect (totals.paid, totals.safe_paid) == (1023, 1020)
 }
 
 fn totals_for_three(first_holds: Kg, second_holds: Kg) -> Totals {
-  blend = Blend(sample_table(), bin(first_holds, wheat(14)), bin(second_holds, wheat(12)), 1000)
-  blend.totals(Mix { first_kg: 475, second_kg: 525 }, 3)
+  (first, second) = (bin(first_holds, wheat(14)), bin(second_holds, wheat(12)))
+  Blend(sample_table(), first, second, 1000, trucks: 3)
+    .totals(Mix { first_kg: 475, second_kg: 525 })
 }
 
 test "the trucks may empty the bins, but may not need a kilogram more" {

@@ -78,6 +78,7 @@ fn choose_blend(
   second: Str,
   kg: LoadKg,
   margins: Margins? = none,
+  trucks: Trucks? = none,
 ) -> Blend {
   (first_bin, second_bin) = (find_bin(bins, first), find_bin(bins, second))
 
@@ -86,7 +87,7 @@ fn choose_blend(
     fail BadInput { message: "a blend needs two different bins" }
   }
 
-  Blend(table, first_bin, second_bin, kg, margins) catch blends.Refusal(refusal) {
+  Blend(table, first_bin, second_bin, kg, margins, trucks) catch blends.Refusal(refusal) {
     message = match refusal {
       :empty_bin(name) => "the bin {name} is empty"
       :not_enough_wheat(held) => "the two bins hold only {held.with_commas()} kg"
@@ -96,8 +97,8 @@ fn choose_blend(
   }
 }
 
-fn report_blend(blend: Blend, trucks: Trucks?) -> Text {
-  report.for_blend(blend, trucks) catch blends.Shortage(short) {
+fn report_blend(blend: Blend) -> Text {
+  report.for_blend(blend) catch blends.Shortage(short) {
     held = "the bin {short.bin.name} holds only {short.bin.kg.with_commas()} kg"
     needed = "{short.trucks.with_commas()} trucks of the suggested mix need"
     fail BadInput { message: "{held}, but {needed} {short.needed_kg.with_commas()} kg" }
@@ -109,8 +110,15 @@ fn run(command: Command) -> Text {
     :loads(table, loads, given) =>
       report.for_loads(read_table(table), read_lots(loads), given.margins())
     :blend(table, bins, first, second, options, given) => report_blend(
-      choose_blend(read_table(table), read_lots(bins), first, second, options.kg, given.margins()),
-      options.trucks,
+      choose_blend(
+        read_table(table),
+        read_lots(bins),
+        first,
+        second,
+        options.kg,
+        given.margins(),
+        options.trucks,
+      )
     )
   }
 }

@@ -1,6 +1,6 @@
 // Words the results for the farmer.
 import unicode { Align }
-import ./blends { Blend, Trucks }
+import ./blends { Blend }
 import ./comparison { Letdown }
 import ./grades { Grade, Limit, Money, Offer, Table, payment, price_of, rejected_label }
 import ./lots { Lot }
@@ -43,9 +43,9 @@ pub fn for_loads(table: Table, lots: [Lot], margins: Margins? = none) -> Text {
 }
 
 // Fails if the bins can't fill that many trucks with the suggested mix.
-pub fn for_blend(blend: Blend, trucks: Trucks? = none) -> Text {
+pub fn for_blend(blend: Blend) -> Text {
   suggestion = blend.suggest()
-  totals = totals_text(blend, suggestion, trucks)
+  totals = totals_text(blend, suggestion)
   bins = format_table(lot_columns("Bin"), [
     lot_cells(blend.table, blend.first),
     lot_cells(blend.table, blend.second),
@@ -163,11 +163,11 @@ fn mix_text(blend: Blend, mix: Mix) -> Text {
   text
 }
 
-fn totals_text(blend: Blend, suggestion: Mix?, given: Trucks?) -> Text {
+fn totals_text(blend: Blend, suggestion: Mix?) -> Text {
   proved require suggestion == blend.suggest()
 
-  (some(mix), some(trucks)) = (suggestion, given) else return ""
-  totals = blend.totals(mix, trucks)
+  (some(mix), some(trucks)) = (suggestion, blend.trucks) else return ""
+  totals = blend.totals(mix)
   weights = weights_text(blend, totals.first_kg, totals.second_kg)
   var text = "For {trucks.with_noun("truck", "trucks").with_commas()}: {weights}.\n"
   text.add("In all that earns {money(totals.paid)}, ")

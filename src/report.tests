@@ -1,6 +1,6 @@
 // Compares what's printed with a report that's written from the slow model. Nothing here calls the
 // helpers of report.stet.
-import ./blends { Shortage }
+import ./blends { Shortage, Trucks }
 import ./grades { Adjustment }
 import ./samples { table_of, wheat, within }
 import ./model { DrawnBin, DrawnBlend, DrawnMargin, DrawnTable, Part, Quote }
@@ -300,24 +300,25 @@ test "trucks add just the model's totals to the report, unless a bin runs short"
     given,
   )
 
+  order = Blend(blend.table, blend.first, blend.second, blend.kg, given, trucks)
   suggestion = match given {
     some(margins) => model.model_safe_suggestion(blend, margins)
     none => model.model_suggestion(blend)
   }
 
   first_kg = suggestion else {
-    expect for_blend(blend, trucks) == for_blend(blend)
+    expect for_blend(order) == for_blend(blend)
     return
   }
 
   parts = model.parts_of(blend, first_kg)
   if parts[0].1 > east.kg {
-    expect for_blend(blend, trucks) fails Shortage { bin: Lot { name: "east", .. }, .. }
+    expect for_blend(order) fails Shortage { bin: Lot { name: "east", .. }, .. }
   } else if parts[1].1 > west.kg {
-    expect for_blend(blend, trucks) fails Shortage { bin: Lot { name: "west", .. }, .. }
+    expect for_blend(order) fails Shortage { bin: Lot { name: "west", .. }, .. }
   } else {
     totals = expected_totals(blend, parts, trucks, given)
-    expect for_blend(blend, trucks) == for_blend(blend) + totals
+    expect for_blend(order) == for_blend(blend) + totals
   }
 }
 
