@@ -13,6 +13,10 @@ fn with_examples(scene: fn()) {
   })
 }
 
+fn write_bins(rows: Str) {
+  write_file("farm.csv", "name,kg,protein,moisture,undersized\n{rows}")
+}
+
 fn refused(message: Str) -> CommandResult {
   CommandResult { exit_code: 1, stderr: "wheat: {message}\n" }
 }
@@ -325,6 +329,48 @@ test "trucks that need more than a bin holds are refused" with scenarios {
     expect run_blend("east west --kg 25000 {usual_margins} --trucks 1000") == refused(
       "the bin east holds only 150,000 kg, but 1,000 trucks of the suggested mix need 3,936,000 kg"
     )
+  })
+}
+
+const two_trucks_report: [u8] = embed "../test/two_trucks_blend.out"
+const short_bins_report: [u8] = embed "../test/short_bins_margin_blend.out"
+
+test "with trucks, only the mixes that the bins can supply for them all are considered"
+    with scenarios {
+  with_examples(() => {
+    expect run_blend("north south --kg 25000 --trucks 2")
+      == CommandResult { stdout: two_trucks_report.utf8_lossy() }
+    write_bins("north,8999,14.2,11.8,3.1\nsouth,70000,8.8,11.2,2.4\n")
+    expect run_blend("north south --kg 25000 --protein-margin 0.3 --trucks 3")
+      == CommandResult { stdout: short_bins_report.utf8_lossy() }
+  })
+}
+
+test "trucks that no one mix can fill are refused, whether or not a mix would gain" with scenarios {
+  with_examples(() => {
+    expect run_blend("{each("creek flat", "north south")} --kg 25000 --trucks 1000")
+      == refused("the two bins can't fill 1,000 trucks of 25,000 kg with one mix")
+
+    // There's wheat enough for both trucks, but neither bin halves into whole kilograms.
+    write_bins("creek,25001,12.946,12.1,4.2\nflat,24999,10.4,13.1,3.6\n")
+    expect run_blend("creek flat --kg 25000 --trucks 2")
+      == refused("the two bins can't fill 2 trucks of 25,000 kg with one mix")
+
+    // The small bin has no kilogram for the third truck.
+    write_bins("small,2,14,11,3\nlarge,90000,12,11,3\n")
+    expect run_blend("{each("small large", "large small")} --kg 25000 --trucks 3")
+      == refused("the two bins can't fill 3 trucks of 25,000 kg with one mix")
+  })
+}
+
+test "the refusals of a single truck come before that of several" with scenarios {
+  with_examples(() => {
+    write_file("farm.csv", farm.utf8_lossy() + "swept,0,11,11,3\n")
+    expect run_blend("north south --kg 58001 --trucks 2")
+      == refused("the two bins hold only 58,000 kg")
+    expect run_blend("south swept --kg 25000 --trucks 2") == refused("the bin swept is empty")
+    expect run_blend("north north --kg 25000 --trucks 2")
+      == refused("a blend needs two different bins")
   })
 }
 
