@@ -37,7 +37,11 @@ pub fn Blend.new(
   margins: Margins? = none,
   trucks: Trucks? = none,
 ) -> Blend {
-  claim succeeds == (first.kg > 0 and second.kg > 0 and first.kg + second.kg >= kg)
+  // It's refused only if no mix at all would fill every truck.
+  claim succeeds == any first_kg in 0..=kg {
+    can_supply(first, second, first_kg, kg - first_kg, trucks else 1)
+  }
+
   claim if succeeds {
     result.table == table and result.first == first and result.second == second and result.kg == kg
   }
@@ -67,10 +71,17 @@ pub fn Blend.truck_count(self) -> Trucks {
 pub fn Blend.least(self) -> Kg { max(1, @kg - @second.kg) }
 pub fn Blend.most(self) -> Kg { min(@first.kg, @kg - 1) }
 
-// The claims use these five terms. They share no helper with the code below, and rest only on
+// The claims use these six terms. They share no helper with the code below, and rest only on
 // functions that have claims of their own.
+spec fn can_supply(first: Lot, second: Lot, first_kg: Int, second_kg: Int, trucks: Int) -> Bool {
+  first_kg >= 1
+    and first_kg * trucks <= first.kg
+    and second_kg >= 1
+    and second_kg * trucks <= second.kg
+}
+
 pub spec fn Blend.is_possible(self, first_kg: Int) -> Bool {
-  1 <= first_kg <= @first.kg and 1 <= @kg - first_kg <= @second.kg
+  can_supply(@first, @second, first_kg, @kg - first_kg, @truck_count())
 }
 
 pub spec fn Blend.true_readings(self, first_kg: Int) -> Rounded {
@@ -174,11 +185,12 @@ pub inline fn Blend.gain_at(self, first_kg: Int) -> Money {
 // Returns the mix that gains most by reaching a better grade, or none if no such mix gains
 // anything. Of equal mixes, it's the one that takes least from the first bin.
 pub fn Blend.suggest(self) -> Mix? {
-  // It fills the load, and takes something from each bin but no more than either holds.
+  // It fills the load and takes something from each bin. All the trucks together take no more than
+  // either bin holds.
   claim if result is some(mix) {
     mix.first_kg + mix.second_kg == @kg
-      and 1 <= mix.first_kg <= @first.kg
-      and 1 <= mix.second_kg <= @second.kg
+      and 1 <= mix.first_kg * @truck_count() <= @first.kg
+      and 1 <= mix.second_kg * @truck_count() <= @second.kg
   }
 
   // It really reaches a better grade, and the farm is paid more than without blending.

@@ -260,11 +260,15 @@ fn beats(blended: Quote, alone: Quote) -> Bool {
   blended.grade != alone.grade and blended.cents > alone.cents
 }
 
-// Returns the kilograms from the first bin of every mix that can be made.
-pub fn model_mixes(blend: Blend) -> List<Int> {
+// Returns the kilograms from the first bin of every mix that can be made this many times over.
+pub fn model_mixes_for(first: Lot, second: Lot, kg: Int, trucks: Int) -> List<Int> {
   List
-    .filled_by(blend.kg, n => n)
-    .filter(n => 0 < n <= blend.first.kg and blend.kg - n <= blend.second.kg)
+    .filled_by(kg, n => n)
+    .filter(n => 0 < n and n * trucks <= first.kg and (kg - n) * trucks <= second.kg)
+}
+
+pub fn model_mixes(blend: Blend) -> List<Int> {
+  model_mixes_for(blend.first, blend.second, blend.kg, blend.trucks else 1)
 }
 
 pub fn parts_of(blend: Blend, first_kg: Int) -> [Part; 2] {

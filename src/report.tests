@@ -1,6 +1,6 @@
 // Compares what's printed with a report that's written from the slow model. Nothing here calls the
 // helpers of report.stet.
-import ./blends { Shortage, Trucks }
+import ./blends { Trucks }
 import ./grades { Adjustment }
 import ./samples { table_of, wheat, within }
 import ./model { DrawnBin, DrawnBlend, DrawnMargin, DrawnTable, Part, Quote }
@@ -190,6 +190,22 @@ fn expected_ranges(blend: Blend, given: Margins?) -> Text {
   titles = "kg of east,kg of west,Grade,Price,Upgrades,{safe_titles}Old grade,Old price,Disappoints"
   laid_out(titles, "rrlrl{safe_sides}lrl", rows)
     + expected_tally(letdowns, mixes.size, "mix", "mixes")
+    + expected_supply_note(blend)
+}
+
+fn expected_trucks(trucks: Int) -> Text {
+  match trucks {
+    1 => "1 truck"
+    1000 => "1,000 trucks"
+    else => "{trucks} trucks"
+  }
+}
+
+fn expected_supply_note(blend: Blend) -> Text {
+  trucks = blend.trucks else return ""
+  for_one = model.model_mixes_for(blend.first, blend.second, blend.kg, 1)
+  if model.model_mixes(blend) == for_one { return "" }
+  "Only mixes that the bins can supply for {expected_trucks(trucks)} are shown.\n"
 }
 
 // The risk depends only on what's in the load, and not on what's left in the bins.
@@ -265,60 +281,60 @@ test "the report on a blend with margins agrees with the model" (
   expect for_blend(blend) == expected_for_blend(blend, margins)
 }
 
-fn expected_totals(blend: Blend, parts: [Part], trucks: Int, given: Margins?) -> Text {
-  count: Text = match trucks {
-    1 => "1 truck"
-    1000 => "1,000 trucks"
-    else => "{trucks} trucks"
+fn expected_totals(blend: Blend, trucks: Int, given: Margins?) -> Text {
+  suggestion = match given {
+    some(margins) => model.model_safe_suggestion(blend, margins)
+    none => model.model_suggestion(blend)
   }
 
+  parts = model.parts_of(blend, suggestion else return "")
   kg = parts.map(part => (part.1 * trucks).with_commas())
   blended = cents_text(model.model_earnings(blend.table, parts) * trucks)
   apart = cents_text(model.model_earnings_apart(blend.table, parts) * trucks)
-  text = "For {count}: {kg[0]} kg of east and {kg[1]} kg of west.\n"
+  text = "For {expected_trucks(trucks)}: {kg[0]} kg of east and {kg[1]} kg of west.\n"
     + "In all that earns {blended}, against {apart} unblended.\n"
   safe = model.model_safe_offer(blend.table, parts, given else return text)
   at_least = cents_text(model.model_payment(safe.cents, blend.kg) * trucks)
   text + "Within the margins that earns at least {at_least}.\n"
 }
 
-test "trucks add just the model's totals to the report, unless a bin runs short" (
+test "the report for several trucks agrees with the model" (
   drawn: DrawnBlend,
   drawn_margins: [DrawnMargin; 3]?,
   trucks: Trucks,
+  spare: [Kg; 2],
 ) {
   given = drawn_margins.map(margins => model.margins_for(drawn.table.rounding, margins))
-  small = drawn.build()
+  share = drawn.build()
 
-  // The drawn bins are each truck's share. The suggestion may or may not need more than that.
-  (east, west) = (small.first, small.second)
-  blend = Blend(
-    small.table,
-    Lot { ..east, kg: east.kg * trucks },
-    Lot { ..west, kg: west.kg * trucks },
-    small.kg,
-    given,
-  )
+  // The drawn bins are each truck's share, and what's spare isn't enough to add to it.
+  east = Lot { ..share.first, kg: share.first.kg * trucks + spare[0] % trucks }
+  west = Lot { ..share.second, kg: share.second.kg * trucks + spare[1] % trucks }
+  blend = Blend(share.table, east, west, share.kg, given, trucks)
+  expect for_blend(blend)
+    == expected_for_blend(blend, given) + expected_totals(blend, trucks, given)
+}
 
-  order = Blend(blend.table, blend.first, blend.second, blend.kg, given, trucks)
-  suggestion = match given {
-    some(margins) => model.model_safe_suggestion(blend, margins)
-    none => model.model_suggestion(blend)
-  }
+test "every small order is refused if no mix fills it, and otherwise has the model's report" {
+  table = table_of([
+    Grade { name: "Good", price: 340, min_protein: 12 },
+    Grade { name: "Poor", price: 230 },
+  ])
 
-  first_kg = suggestion else {
-    expect for_blend(order) == for_blend(blend)
-    return
-  }
+  east = Lot { name: "east", kg: each(0..=10), readings: wheat(14) }
+  west = Lot { name: "west", kg: each(0..=10), readings: wheat(11) }
+  for kg in 2..=6 {
+    for trucks in 1..=3 {
+      can_fill = not model.model_mixes_for(east, west, kg, trucks).is_empty()
+      blend = Blend(table, east, west, kg, trucks: trucks) catch _ {
+        expect not can_fill
+        continue
+      }
 
-  parts = model.parts_of(blend, first_kg)
-  if parts[0].1 > east.kg {
-    expect for_blend(order) fails Shortage { bin: Lot { name: "east", .. }, .. }
-  } else if parts[1].1 > west.kg {
-    expect for_blend(order) fails Shortage { bin: Lot { name: "west", .. }, .. }
-  } else {
-    totals = expected_totals(blend, parts, trucks, given)
-    expect for_blend(order) == for_blend(blend) + totals
+      expect can_fill
+      expect for_blend(blend)
+        == expected_for_blend(blend, none) + expected_totals(blend, trucks, none)
+    }
   }
 }
 
