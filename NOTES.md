@@ -1,12 +1,7 @@
 # Notes
 
 ## Open questions
-- **What should `--trucks` do if the bins can't fill that many trucks with the suggested mix?** The
-  ticket doesn't say, and its totals would then take more than a bin holds, against rule 4. Three
-  trucks of the example's blend need 65,970 kg of south, which holds 40,000. For now that's refused
-  as a blend that can't be made. Would you rather get the best mix that the bins can supply for all
-  the trucks, where there is one? It may gain less, and the suggestion would then depend on
-  `--trucks`.
+None.
 
 ## Rules that must always hold
 1. My load gets a grade only if it meets every limit of that grade, including a protein ceiling.
@@ -17,15 +12,17 @@
    With `--trucks`, that goes for all the trucks together.
 5. A suggested blend really reaches a better grade, and never earns less than selling the same
    wheat unblended.
-6. I'm warned about every load and every mix for which the old estimator promises more than the
-   buyer pays, and about no others.
+6. I'm warned about every load, and every mix that the bins can supply, for which the old estimator
+   promises more than the buyer pays, and about no others.
 7. If the buyer's readings are within my margins, I'm never paid less than the safe price.
 8. If they're within my margins, a blend that was suggested with those margins earns more than the
-   unblended figure shown. No other qualifying mix has a greater safe gain.
+   unblended figure shown. No other qualifying mix that the bins can supply has a greater safe gain.
 9. Margins of zero give the same grades, prices and suggestion as no margins.
 10. Each total for several trucks is exactly the figure shown for one truck times the number of
     trucks, to the kilogram and the cent.
 11. Without `--trucks`, every answer is as it was before that option, and as fast.
+12. With `--trucks`, I'm offered the best qualifying mix that the bins can supply for all the
+    trucks, whenever one gains.
 
 ## Other rules
 - The old estimator rounds to hundredths and then to tenths, finds a rung for each reading
@@ -61,6 +58,4 @@
 - A load's payment at the safe price is rounded to the cent before "At risk" is worked out.
 - With margins, a mix's grade may upgrade one bin and its safe grade the other. Its "Careful" lines
   are about its ordinary grade. A range also ends where its safe grade changes.
-- The ranges and the suggestion are worked out for one truck, whatever `--trucks` says. So a report
-  with no suggestion is printed even if the bins couldn't fill that many trucks.
-- The trucks may empty a bin exactly. If both bins are too small for them, the first is named.
+- The trucks may empty a bin exactly. Each of them takes at least a kilogram from each bin.

@@ -104,7 +104,7 @@ a moment, or about two seconds on 15 grades with 200 adjustments each.
 
 ## Several trucks
 With `--trucks N`, from 1 to 1,000, a suggestion ends with the totals for that many trucks of the
-same mix. `--kg` and the earlier lines are still about one truck. The buyer pays for each truck by
+same mix. `--kg` and the earlier figures are still for one truck. The buyer pays for each truck by
 itself, so each total is one truck's figure times N, with no more rounding. With margins, a third
 line gives the least that they earn within them.
 
@@ -119,12 +119,26 @@ For 3 trucks: 4,335 kg of north and 31,665 kg of south.
 In all that earns 11,880.00, against 8,782.86 unblended.
 ```
 
-**The bins have to hold enough for all the trucks.** If they don't, it prints no report, and exits
-with 1. It doesn't look for another mix that would stretch further, though there may be one.
+**Only mixes that the bins can supply N times over are considered.** That goes for the ranges, their
+count, the suggestion, "No mix" and "With no margins". The bins still show their whole weights. If a
+mix that one truck could have is left out, a line under the count says so.
+
+```
+$ tmp/main blend examples/buyer.json examples/farm.csv north south --kg 25000 --trucks 2
+...
+The old estimate disappoints on 0 of 4,001 mixes.
+Only mixes that the bins can supply for 2 trucks are shown.
+
+Suggested blend: 5,000 kg of north and 20,000 kg of south.
+...
+```
+
+If no mix is left, it prints no report, and exits with 1. Whatever would refuse a single truck is
+reported first.
 
 ```
 $ tmp/main blend examples/buyer.json examples/farm.csv north south --kg 25000 --trucks 3
-wheat: the bin south holds only 40,000 kg, but 3 trucks of the suggested mix need 65,970 kg
+wheat: the two bins can't fill 3 trucks of 25,000 kg with one mix
 ```
 
 ## What it doesn't allow for
@@ -169,17 +183,18 @@ putting the right figures in each line of the report are only tested.
 - A payment is the price times the weight, to the nearest cent. A higher price never pays less.
 - No input makes the Stet code's weights or prices overflow.
 
-**Blends**
-- A suggested blend is in whole kilograms, fills the load, and takes no more than either bin holds.
+**Blends.** Here and under Margins, a mix is one that the bins can supply for all the trucks.
+- Two bins are refused as too small only if they have no such mix.
+- A suggested blend is in whole kilograms and fills the load. All the trucks together take no more
+  than either bin holds.
 - It's an upgrade: another grade, at a higher price, than at least one of the bins gets alone. At
   your readings, it earns more than its wheat would unblended.
 - Without margins, it's the upgrade that gains most for that load size. A tie goes to the mix with
   least of the first bin. There's a suggestion whenever an upgrade gains anything.
 - A range's grade, safe grade and upgrades are right for every mix in it. Its two prices are the
   lowest and the highest that its mixes get, whichever mixes those are. So are its two safe prices.
-- Each total for several trucks is exactly one truck's weight or payment times their number. The
-  trucks together take no more than either bin holds, and are refused only if the suggested mix
-  would need more.
+- Each total for several trucks is exactly one truck's weight or payment times their number.
+- Mixes are judged to be left out exactly when one truck could have a mix that all of them can't.
 
 **Margins**
 - If the buyer's readings are within your margins, a load or a mix is never paid less than its safe
@@ -210,14 +225,14 @@ mix the bins allow is in exactly one range, and that no other mix is in any.
 - Reading the files and the command line, telling names apart, finding a bin by its name, and
   refusing to blend a bin with itself.
 - The printed reports: which values go in each row and sentence, the count of disappointments, the
-  "Careful" lines, what's at risk and its total, the gain with no margins, which bin is named
-  when the trucks need too much, and that the ranges are in order and each differs from its
+  "Careful" lines, what's at risk and its total, the gain with no margins, which reason is given for
+  bins that are too small, and that the ranges are in order and each differs from its
   neighbors.
 
 Both reports are compared, whole, with ones written from a slow model, with margins and without. Its
 generated tables have four grades, its readings are from 10% to 12%, and its blends weigh up to 600
 kg. It tries every finding, so its margins there are at most two units of the table's last place.
-Beyond those there are only examples, and safe prices with one margin of up to a point. The totals
+Beyond those there are only examples, and safe prices with one margin of up to a point. The reports
 for up to 1,000 trucks of such blends are compared with the model's too.
 test/largest.sh runs the heaviest blend and 1,000 trucks on a table of two grades, and
 test/widest_margins.sh a truckload with the widest margins.

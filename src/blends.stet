@@ -1,4 +1,4 @@
-// The ways of filling one load from two bins, and the best of them.
+// The ways of filling a load from two bins, or several loads alike, and the best of them.
 //
 // A mix is named by how many kilograms it takes from the first bin. Every one is tried, since with
 // ceilings and adjustments the price can rise and fall anywhere between the two ends.
@@ -22,12 +22,24 @@ pub type Blend {
   pub readonly safe_table: SafeTable?,  // It's none if the farmer gave no margins.
   pub readonly trucks: Trucks?,         // It's none if the farmer didn't ask for totals.
 }
-  claim @first.kg > 0 and @second.kg > 0 and @first.kg + @second.kg >= @kg
+  claim has_a_mix(@first, @second, @kg, @trucks else 1)
   claim @first_offer == @table.best_offer(@table.rounding.round_load(@first.readings))
   claim @second_offer == @table.best_offer(@table.rounding.round_load(@second.readings))
   claim if @safe_table is some(safe) { safe.table == @table }
 
-pub type Refusal = empty_bin(Text) | not_enough_wheat(Int)
+pub type Refusal = empty_bin(Text) | not_enough_wheat(Int) | too_many_trucks(Trucks)
+
+// What a bin can give to each truck, in whole kilograms.
+fn share_of(bin: Lot, trucks: Trucks) -> Kg {
+  claim every kg: Int { (kg <= result) == (kg * trucks <= bin.kg) }
+
+  bin.kg / trucks
+}
+
+fn has_a_mix(first: Lot, second: Lot, kg: LoadKg, trucks: Trucks) -> Bool {
+  (first_share, second_share) = (share_of(first, trucks), share_of(second, trucks))
+  first_share > 0 and second_share > 0 and first_share + second_share >= kg
+}
 
 pub fn Blend.new(
   table: Table,
@@ -53,10 +65,16 @@ pub fn Blend.new(
   if first.kg == 0 { fail Refusal.empty_bin(first.name) }
   if second.kg == 0 { fail Refusal.empty_bin(second.name) }
   if first.kg + second.kg < kg { fail Refusal.not_enough_wheat(first.kg + second.kg) }
+  if trucks is some(count) and not has_a_mix(first, second, kg, count) {
+    fail Refusal.too_many_trucks(count)
+  }
+
   first_offer = table.offer_for_load(first.readings)
   second_offer = table.offer_for_load(second.readings)
   safe_table = margins.map(given => SafeTable(table, given))
-  Blend { table, first, second, kg, first_offer, second_offer, safe_table, trucks }
+  blend = Blend { table, first, second, kg, first_offer, second_offer, safe_table, trucks }
+  prove blend.is_possible(blend.least())
+  blend
 }
 
 pub fn Blend.without_margins(self) -> Blend { Blend { ..self, safe_table: none } }
@@ -67,9 +85,9 @@ pub fn Blend.truck_count(self) -> Trucks {
   @trucks else 1
 }
 
-// The least and the most that the first bin can give.
-pub fn Blend.least(self) -> Kg { max(1, @kg - @second.kg) }
-pub fn Blend.most(self) -> Kg { min(@first.kg, @kg - 1) }
+// The least and the most that the first bin can give to each truck.
+pub fn Blend.least(self) -> Kg { max(1, @kg - share_of(@second, @truck_count())) }
+pub fn Blend.most(self) -> Kg { min(share_of(@first, @truck_count()), @kg - 1) }
 
 // The claims use these six terms. They share no helper with the code below, and rest only on
 // functions that have claims of their own.
@@ -124,6 +142,17 @@ pub fn Blend.can_take(self, first_kg: Int) -> Bool {
   claim result == @is_possible(first_kg)
 
   @least() <= first_kg <= @most()
+}
+
+// Says whether a single truck could have a mix that the bins can't supply for them all.
+pub fn Blend.leaves_out_mixes(self) -> Bool {
+  claim result == any first_kg in 0..=@kg {
+    can_supply(@first, @second, first_kg, @kg - first_kg, 1) and not @is_possible(first_kg)
+  }
+
+  single = Blend { ..self, trucks: none }
+  prove single.is_possible(single.least()) and single.is_possible(single.most())
+  single.least() < @least() or single.most() > @most()
 }
 
 pub fn Blend.mix(self, first_kg: Int) -> Mix {
@@ -259,58 +288,37 @@ pub proof fn zero_margins_change_no_suggestion(blend: Blend) {
 // What several trucks of one mix take and earn. `safe_paid` is none if there are no margins.
 pub data Totals { first_kg: Kg, second_kg: Kg, paid: Money, paid_apart: Money, safe_paid: Money? }
 
-// The trucks need more of a bin than it holds.
-pub data Shortage { bin: Lot, trucks: Trucks, needed_kg: Int }
-
-fn kg_for_trucks(bin: Lot, kg_each: Kg, trucks: Trucks) -> Kg {
-  claim succeeds == (kg_each * trucks <= bin.kg)
-  claim if succeeds { result == kg_each * trucks }
-
-  needed_kg = kg_each * trucks
-  if needed_kg > bin.kg { fail Shortage { bin, trucks, needed_kg } }
-  needed_kg
-}
-
 // The buyer pays for each truck by itself, so a payment is rounded before it's multiplied.
 pub fn Blend.totals(self, mix: Mix) -> Totals {
-  require mix.kg() == @kg
+  require mix.kg() == @kg and @can_take(mix.first_kg)
 
-  // All the trucks together take no more than either bin holds, and nothing else is refused.
-  claim if succeeds {
-    result.first_kg <= @first.kg and result.second_kg <= @second.kg
-  }
-
-  claim if fails {
-    mix.first_kg * @truck_count() > @first.kg or mix.second_kg * @truck_count() > @second.kg
-  }
+  // All the trucks together take no more than either bin holds.
+  claim result.first_kg <= @first.kg and result.second_kg <= @second.kg
 
   // Each total is exactly one truck's figure times the number of trucks.
-  claim if succeeds {
-    result.first_kg == mix.first_kg * @truck_count()
-      and result.second_kg == mix.second_kg * @truck_count()
-  }
+  claim result.first_kg == mix.first_kg * @truck_count()
+  claim result.second_kg == mix.second_kg * @truck_count()
+  claim result.paid.units
+    == payment(price_of(@table.best_offer(@true_readings(mix.first_kg))), @kg).units
+      * @truck_count()
 
-  claim if succeeds {
-    blended = payment(price_of(@table.best_offer(@true_readings(mix.first_kg))), @kg)
+  claim {
     first_alone = payment(price_of(@first_offer), mix.first_kg)
     second_alone = payment(price_of(@second_offer), mix.second_kg)
-    result.paid.units == blended.units * @truck_count()
-      and result.paid_apart.units == (first_alone.units + second_alone.units) * @truck_count()
+    result.paid_apart.units == (first_alone.units + second_alone.units) * @truck_count()
   }
 
-  claim if succeeds {
+  claim if @safe_table is none {
+    result.safe_paid is none
+  } else {
     safe = payment(price_of(@true_safe_offer(mix.first_kg)), @kg)
-    if @safe_table is none {
-      result.safe_paid is none
-    } else {
-      result.safe_paid is some(total) and total.units == safe.units * @truck_count()
-    }
+    result.safe_paid is some(total) and total.units == safe.units * @truck_count()
   }
 
   trucks = @truck_count()
   Totals {
-    first_kg: kg_for_trucks(@first, mix.first_kg, trucks),
-    second_kg: kg_for_trucks(@second, mix.second_kg, trucks),
+    first_kg: mix.first_kg * trucks,
+    second_kg: mix.second_kg * trucks,
     paid: payment(price_of(@offer_at(mix.first_kg)), @kg) * trucks,
     paid_apart: @payment_apart(mix) * trucks,
     safe_paid: @safe_table.map(_ => payment(price_of(@safe_offer_at(mix.first_kg)), @kg) * trucks),

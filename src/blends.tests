@@ -110,15 +110,17 @@ test "with margins, there's a total at the safe price too" {
   expect (totals.paid, totals.safe_paid) == (1023, 1020)
 }
 
-fn totals_for_three(first_holds: Kg, second_holds: Kg) -> Totals {
+fn three_trucks(first_holds: Kg, second_holds: Kg) -> Blend {
   (first, second) = (bin(first_holds, wheat(14)), bin(second_holds, wheat(12)))
   Blend(sample_table(), first, second, 1000, trucks: 3)
-    .totals(Mix { first_kg: 475, second_kg: 525 })
 }
 
 test "the trucks may empty the bins, but may not need a kilogram more" {
-  emptied = totals_for_three(1425, 1575)
+  mix = Mix { first_kg: 475, second_kg: 525 }
+  expect three_trucks(1425, 1575).suggest() == mix
+  emptied = three_trucks(1425, 1575).totals(mix)
   expect (emptied.first_kg, emptied.second_kg) == (1425, 1575)
-  expect totals_for_three(1424, each(1574, 9000)) fails Shortage { needed_kg: 1425, .. }
-  expect totals_for_three(9000, 1574) fails Shortage { needed_kg: 1575, .. }
+  expect three_trucks(1424, 9000).suggest() is none
+  expect three_trucks(9000, 1574).suggest() == Mix { first_kg: 476, second_kg: 524 }
+  expect three_trucks(1424, each(1574, 1577)) fails :too_many_trucks(3)
 }

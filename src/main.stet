@@ -22,7 +22,7 @@ type Command =
 
 data BlendOptions {
   kg: LoadKg,       // the weight of the load to fill
-  trucks: Trucks?,  // add the totals for this many such loads
+  trucks: Trucks?,  // fill this many such loads with one mix, and add their totals
 }
 
 data MarginOptions {
@@ -91,17 +91,11 @@ fn choose_blend(
     message = match refusal {
       :empty_bin(name) => "the bin {name} is empty"
       :not_enough_wheat(held) => "the two bins hold only {held.with_commas()} kg"
+      :too_many_trucks(count) =>
+        "the two bins can't fill {count.with_commas()} trucks of {kg.with_commas()} kg with one mix"
     }
 
     fail BadInput { message }
-  }
-}
-
-fn report_blend(blend: Blend) -> Text {
-  report.for_blend(blend) catch blends.Shortage(short) {
-    held = "the bin {short.bin.name} holds only {short.bin.kg.with_commas()} kg"
-    needed = "{short.trucks.with_commas()} trucks of the suggested mix need"
-    fail BadInput { message: "{held}, but {needed} {short.needed_kg.with_commas()} kg" }
   }
 }
 
@@ -109,17 +103,11 @@ fn run(command: Command) -> Text {
   match command {
     :loads(table, loads, given) =>
       report.for_loads(read_table(table), read_lots(loads), given.margins())
-    :blend(table, bins, first, second, options, given) => report_blend(
-      choose_blend(
-        read_table(table),
-        read_lots(bins),
-        first,
-        second,
-        options.kg,
-        given.margins(),
-        options.trucks,
-      )
-    )
+    :blend(table, bins, first, second, options, given) => {
+      (kg, margins, trucks) = (options.kg, given.margins(), options.trucks)
+      blend = choose_blend(read_table(table), read_lots(bins), first, second, kg, margins, trucks)
+      report.for_blend(blend)
+    }
   }
 }
 

@@ -310,25 +310,25 @@ test "with trucks and margins, the safe total comes last" with scenarios {
 const trucks_no_mix_report: [u8] = embed "../test/trucks_no_mix_blend.out"
 const trucks_unsafe_report: [u8] = embed "../test/trucks_unsafe_blend.out"
 
-test "with no suggestion there are no totals, and no bin runs short" with scenarios {
+test "with no suggestion there are no totals" with scenarios {
   with_large_bins(() => {
-    expect run_blend("low creek --kg 25000 --trucks {each(2, 1000)}")
+    expect run_blend("low creek --kg 25000 --trucks 2")
       == CommandResult { stdout: trucks_no_mix_report.utf8_lossy() }
     expect run_blend("east west --kg 25000 --protein-margin 3 --trucks 4")
       == CommandResult { stdout: trucks_unsafe_report.utf8_lossy() }
   })
 }
 
-test "trucks that need more than a bin holds are refused" with scenarios {
+test "the mix changes once the trucks would need more of it than a bin holds" with scenarios {
   with_large_bins(() => {
     expect run_blend("east west --kg 25000 --trucks 9").stdout
       .contains("For 9 trucks: 27,090 kg of east and 197,910 kg of west.\n")
-    expect run_blend("{each("east west", "west east")} --kg 25000 --trucks 10") == refused(
-      "the bin west holds only 200,000 kg, but 10 trucks of the suggested mix need 219,900 kg"
-    )
-    expect run_blend("east west --kg 25000 {usual_margins} --trucks 1000") == refused(
-      "the bin east holds only 150,000 kg, but 1,000 trucks of the suggested mix need 3,936,000 kg"
-    )
+    expect run_blend("east west --kg 25000 --trucks 10").stdout
+      .contains("For 10 trucks: 50,000 kg of east and 200,000 kg of west.\n")
+    expect run_blend("west east --kg 25000 --trucks 10").stdout
+      .contains("For 10 trucks: 200,000 kg of west and 50,000 kg of east.\n")
+    expect run_blend("{each("low creek", "east west {usual_margins}")} --kg 25000 --trucks 1000")
+      == refused("the two bins can't fill 1,000 trucks of 25,000 kg with one mix")
   })
 }
 

@@ -1,6 +1,6 @@
 // Words the results for the farmer.
 import unicode { Align }
-import ./blends { Blend }
+import ./blends { Blend, Trucks }
 import ./comparison { Letdown }
 import ./grades { Grade, Limit, Money, Offer, Table, payment, price_of, rejected_label }
 import ./lots { Lot }
@@ -42,7 +42,6 @@ pub fn for_loads(table: Table, lots: [Lot], margins: Margins? = none) -> Text {
   format_table(columns + promise_columns, rows) + summary
 }
 
-// Fails if the bins can't fill that many trucks with the suggested mix.
 pub fn for_blend(blend: Blend) -> Text {
   suggestion = blend.suggest()
   totals = totals_text(blend, suggestion)
@@ -75,7 +74,15 @@ fn ranges_text(blend: Blend) -> Text {
   mixes = blend.most() - blend.least() + 1
   format_table(columns + promise_columns, mix_ranges.map(range => range_cells(blend, range)))
     + tally(letdowns, mixes.with_noun("mix", "mixes"))
+    + supply_text(blend)
 }
+
+fn supply_text(blend: Blend) -> Text {
+  if not blend.leaves_out_mixes() { return "" }
+  "Only mixes that the bins can supply for {trucks_text(blend.truck_count())} are shown.\n"
+}
+
+fn trucks_text(trucks: Trucks) -> Text { trucks.with_noun("truck", "trucks").with_commas() }
 
 fn tally(letdowns: Int, out_of: Str) -> Text {
   "\nThe old estimate disappoints on {letdowns.with_commas()} of {out_of.with_commas()}.\n"
@@ -169,7 +176,7 @@ fn totals_text(blend: Blend, suggestion: Mix?) -> Text {
   (some(mix), some(trucks)) = (suggestion, blend.trucks) else return ""
   totals = blend.totals(mix)
   weights = weights_text(blend, totals.first_kg, totals.second_kg)
-  var text = "For {trucks.with_noun("truck", "trucks").with_commas()}: {weights}.\n"
+  var text = "For {trucks_text(trucks)}: {weights}.\n"
   text.add("In all that earns {money(totals.paid)}, ")
   text.add("against {money(totals.paid_apart)} unblended.\n")
   if totals.safe_paid is some(paid) {

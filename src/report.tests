@@ -1,6 +1,5 @@
 // Compares what's printed with a report that's written from the slow model. Nothing here calls the
 // helpers of report.stet.
-import ./blends { Trucks }
 import ./grades { Adjustment }
 import ./samples { table_of, wheat, within }
 import ./model { DrawnBin, DrawnBlend, DrawnMargin, DrawnTable, Part, Quote }

@@ -46,10 +46,13 @@ expect_line 'With no margins, the best mix gains 2,625,000.00.'
 "$PROGRAM" loads buyer.json loads.csv --protein-margin 0.2 > out
 expect_line 'At risk within the margins: 6,250,000.00.'
 
-# A thousand trucks that take nearly all of a full bin, and then a thousand that would take more.
+# A thousand trucks that take nearly all of a full bin, then all of both, and then more than both.
 "$PROGRAM" blend buyer.json bins.csv high low --kg 190000 --trucks 1000 > out
 expect_line 'For 1,000 trucks: 90,250,000 kg of high and 99,750,000 kg of low.'
 expect_line 'In all that earns 64,600,000.00, against 59,612,500.00 unblended.'
-"$PROGRAM" blend buyer.json bins.csv high low --kg 200000 --trucks 1000 > out 2>&1 || echo "exit $?" >> out
-expect_line 'wheat: the bin low holds only 100,000,000 kg, but 1,000 trucks of the suggested mix need 105,000,000 kg'
+"$PROGRAM" blend buyer.json bins.csv high low --kg 200000 --trucks 1000 > out
+expect_line 'Only mixes that the bins can supply for 1,000 trucks are shown.'
+expect_line 'For 1,000 trucks: 100,000,000 kg of high and 100,000,000 kg of low.'
+"$PROGRAM" blend buyer.json bins.csv high low --kg 200001 --trucks 1000 > out 2>&1 || echo "exit $?" >> out
+expect_line "wheat: the two bins can't fill 1,000 trucks of 200,001 kg with one mix"
 expect_line 'exit 1'
