@@ -60,6 +60,23 @@ test "a bad file is named, and nothing is printed" with scenarios {
   })
 }
 
+test "a file whose ditto marks would swallow a load is refused" with scenarios {
+  with_examples(() => {
+    write_file(
+      "farm.csv",
+      """
+        name,kg,protein,moisture,undersized,note
+        a,18000,14.2,11.8,3.1,dry
+        b,20000,14.2,11.8,3.1,"
+        c,21000,14.2,11.8,3.1,"
+        """,
+    )
+    command = each("loads buyer.json farm.csv", "blend buyer.json farm.csv a b --kg 25000")
+    expect run_command(command)
+      == refused("farm.csv: a cell runs over a line, or a quote isn't closed, on line 3")
+  })
+}
+
 const blend_report: [u8] = embed "../test/blend.out"
 
 fn run_blend(arguments: Str) -> CommandResult {
