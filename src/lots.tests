@@ -33,3 +33,55 @@ test "a mistake in a row is refused, with its place" {
   expect refusal_of("name,kg,protein,moisture\n")
     == "undersized: there's no column with this name, on line 1"
 }
+
+table Note      | text: Str          | runs_over: Bool {
+  empty         | ""                 | false
+  plain         | "dry"              | false
+  with_comma    | "\"dry, clean\""   | false
+  quoted_ditto  | "\"\"\"\""         | false
+  ditto         | "\""               | true
+  split_by_lf   | "\"dry\nclean\""   | true
+  split_by_crlf | "\"dry\r\nclean\"" | true
+  split_by_cr   | "\"dry\rclean\""   | true
+}
+
+type Line = load(Note) | blank | blank_cells
+type Column = Int where 0 <= it <= 5
+
+fn with_note(take cells: List<Text>, column: Column, note: Note) -> Text {
+  cells.insert(column, note.text)
+  cells.join(",")
+}
+
+test "each load in a file is read, unless a cell runs over a line and its row is named" (
+  heading: Note,
+  lines: List<Line>,
+  column: Column,
+  has_crlf: Bool,
+  has_last_ending: Bool,
+) {
+  var rows: List<Text> = [
+    with_note(["name", "kg", "protein", "moisture", "undersized"], column, heading),
+  ]
+  var listed = List<Lot>(), first_split: Int? = if heading.runs_over { 1 } else { none }
+  for line in lines {
+    number = rows.size + 1
+    match line {
+      :blank => rows.push("")
+      :blank_cells => rows.push(",,,,,")
+      :load(note) => {
+        rows.push(with_note(["\"load, {number}\"", "900", "12", "11", "3"], column, note))
+        listed.push(Lot { name: "load, {number}", kg: 900, readings: wheat(12) })
+        if note.runs_over and first_split is none { first_split = number }
+      }
+    }
+  }
+
+  if has_last_ending { rows.push("") }
+  text = rows.join(if has_crlf { "\r\n" } else { "\n" })
+  if first_split is some(number) {
+    expect refusal_of(text) == "a cell runs over a line, or a quote isn't closed, on line {number}"
+  } else {
+    expect parse(text) == listed
+  }
+}
