@@ -23,6 +23,7 @@ None.
 11. Without `--trucks`, every answer is as it was before that option, and as fast.
 12. With `--trucks`, I'm offered the best qualifying mix that the bins can supply for all the
     trucks, whenever one gains.
+13. Every load in my file is in the `loads` report, or the file is refused.
 
 ## Other rules
 - The old estimator rounds to hundredths and then to tenths, finds a rung for each reading
@@ -45,6 +46,8 @@ None.
   moisture, undersized. If none is missed, it blames deductions.
 - A reading with more than four places is refused, since shortening it would round it twice. Zeros
   at its end don't count.
+- A cell runs over a line if it holds an LF or a CR, even in the header. The first such row is named
+  before any other fault in that file.
 - Grades need different names, and none may be "(rejected)". Loads may share a name, but a bin whose
   name is shared can't be blended.
 - Two names are the same if they differ only in the kind or amount of space around their words, in

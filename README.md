@@ -155,7 +155,11 @@ wheat: the two bins can't fill 3 trucks of 25,000 kg with one mix
 ## The files
 **Loads and bins** are CSV with the columns name, kg, protein, moisture and undersized. Weights are
 whole kilograms, up to 100,000,000. Readings are percentages with up to four places, so give them as
-the tester did.
+the tester did. Other columns are ignored.
+
+- **No cell may run over a line,** in any column, even a real note. Otherwise two ditto marks (")
+  would hide the loads between them. The file is refused, with the line where that row starts.
+  Quoted cells on one line are fine.
 
 **The buyer's table** is JSON, like [examples/buyer.json](examples/buyer.json), whose numbers are
 made up. A field that isn't listed here is refused.
@@ -222,6 +226,7 @@ mix the bins allow is in exactly one range, and that no other mix is in any.
 ## What's only tested
 - The old promise: the C estimator, the ladder and readings that it's given, and turning its answer
   into a grade and a price.
+- That every load in a file is read, or the file is refused.
 - Reading the files and the command line, telling names apart, finding a bin by its name, and
   refusing to blend a bin with itself.
 - The printed reports: which values go in each row and sentence, the count of disappointments, the

@@ -10,7 +10,27 @@ data Row { name: Name, kg: Kg, protein: Percent, moisture: Percent, undersized: 
 
 Row is csv.Csv
 
+pub type SplitCell { line: Int }
+
+pub SplitCell is Shown {
+  fn text(self) -> LogLine {
+    "a cell runs over a line, or a quote isn't closed, on line {@line}"
+  }
+}
+
+// CSV lets a quoted cell run over lines, so a pair of ditto marks would swallow the rows between
+// them. Each line is read by itself, since what follows an open quote could fail in any way.
+fn has_split_cell(line: Str) -> Bool {
+  if not line.has('"') { return false }
+
+  // Any other fault is reported when the whole file is read.
+  rows = csv.rows(line, ',') catch e { return e.kind is :unclosed_quote }
+  rows.any(row => row.any(cell => cell.has('\r')))
+}
+
 pub fn parse(text: Str) -> List<Lot> {
+  if text.lines().find_where(has_split_cell) is some(at) { fail SplitCell { line: at + 1 } }
+
   csv.decode<Row>(text, ',', csv.RecordOptions { trim_cells: true }).map(row => Lot {
     name: row.name,
     kg: row.kg,

@@ -25,6 +25,8 @@ test "a mistake in a row is refused, with its place" {
   expect refusal_of(header + "a,10,11,11,")
     == "undersized: is empty, but must be a number with at most 4 decimal places, on line 2"
   expect refusal_of(header + "\"a\nb\",10,11,11,3")
+    == "a cell runs over a line, or a quote isn't closed, on line 2"
+  expect refusal_of(header + " ,10,11,11,3")
     == "name: must be one line of text, and not blank, on line 2"
   expect refusal_of(header + "a,10,11,11")
     == "a row has a different number of cells than the header, on line 2"
@@ -70,8 +72,8 @@ test "each load in a file is read, unless a cell runs over a line and its row is
       :blank => rows.push("")
       :blank_cells => rows.push(",,,,,")
       :load(note) => {
-        rows.push(with_note(["\"load, {number}\"", "900", "12", "11", "3"], column, note))
-        listed.push(Lot { name: "load, {number}", kg: 900, readings: wheat(12) })
+        rows.push(with_note(["load {number}", "900", "12", "11", "3"], column, note))
+        listed.push(Lot { name: "load {number}", kg: 900, readings: wheat(12) })
         if note.runs_over and first_split is none { first_split = number }
       }
     }
@@ -84,4 +86,17 @@ test "each load in a file is read, unless a cell runs over a line and its row is
   } else {
     expect parse(text) == listed
   }
+}
+
+test "a name may be quoted, and a ditto mark that runs into its quote is refused" {
+  row = "\"top, east\",900,12,11,3"
+  expect parse(header + row) == [Lot { name: "top, east", kg: 900, readings: wheat(12) }]
+  expect refusal_of("note,{header}\",{row}")
+    == "there's text after a cell's closing quote, on line 2 "
+      + "(a quote inside a quoted cell has to be doubled)"
+}
+
+test "a quote that isn't closed is found behind a byte-order mark" {
+  expect refusal_of("\u{feff}\"note\nmore\",{header}")
+    == "a cell runs over a line, or a quote isn't closed, on line 1"
 }
