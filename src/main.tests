@@ -228,6 +228,27 @@ test "a margin that isn't 0 to 5 with up to four places is a wrong command line"
   })
 }
 
+test "an option that's given twice is a wrong command line, even with the same value"
+    with scenarios {
+  with_examples(() => {
+    (loads, blend) = ("loads buyer.json farm.csv", "blend buyer.json farm.csv north south")
+    margin = "--{each("protein", "moisture", "undersized")}-margin"
+    for (command, option) in [
+      ("{loads} {margin} 0.2 {margin} 0.1", margin),
+      ("{loads} {margin}=0.2 {margin} 0.2", margin),
+      ("{blend} {margin} 0 --kg 25000 {margin}=0", margin),
+      ("{blend} --kg 25000 --kg 20000", "--kg"),
+      ("{blend} --kg=25000 --trucks 2 --kg 25000", "--kg"),
+      ("{blend} --kg 25000 --trucks 2 --trucks 1", "--trucks"),
+      ("{blend} --trucks 1 --kg 25000 --trucks=1", "--trucks"),
+    ] {
+      result = run_command(command)
+      expect (result.exit_code, result.stdout) == (2, "")
+      expect result.stderr.contains("{option} was given twice")
+    }
+  })
+}
+
 const margin_blend_report: [u8] = embed "../test/margin_blend.out"
 
 test "with margins, a blend has safe grades, a safe suggestion and its cost" with scenarios {
