@@ -52,7 +52,7 @@ The time grows with the load and the table. A truckload takes a moment, but 100,
 several seconds on the example's table, and about a minute on 15 grades with six adjustments each.
 
 It exits with 1 for a bad file or a blend that can't be made, 2 for a wrong command line, and 3 if
-its output was lost.
+its output was lost. Giving an option twice is a wrong command line, even with the same value.
 
 ## Margins
 Both commands take `--protein-margin`, `--moisture-margin` and `--undersized-margin`, which say how

@@ -112,7 +112,7 @@ fn run(command: Command) -> Text {
 }
 
 fn main() -> u8 {
-  command = cli.read<Command>("wheat") catch e { return cli.report(e) }
+  command = cli.read<Command>("wheat", reject_repeats: true) catch e { return cli.report(e) }
   output = run(command) catch e {
     return io.report(1, "wheat: {system.unquoted_line(e.message)}")
   }
