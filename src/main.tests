@@ -77,6 +77,36 @@ test "a file whose ditto marks would swallow a load is refused" with scenarios {
   })
 }
 
+test "a file with wheat under 1% protein is refused" with scenarios {
+  with_examples(() => {
+    command = each("loads buyer.json farm.csv", "blend buyer.json farm.csv north a --kg 25000")
+    message = "farm.csv: protein is under 1%, but readings are percentages (14.2, not 0.142)"
+    write_bins("north,18000,14.2,11.8,3.1\na,25000,0.142,0.118,0.031\n")
+    expect run_command(command) == refused("{message}, on line 3")
+
+    // The comma in the weight makes up for the missing note.
+    write_file("farm.csv", "name,kg,protein,moisture,undersized,note\nnorth,18,000,14.2,11.8,3.1\n")
+    expect run_command(command) == refused("{message}, on line 2")
+  })
+}
+
+const low_protein_report: [u8] = embed "../test/low_protein_loads.out"
+
+test "an empty bin may have no protein, and wheat may have just 1%" with scenarios {
+  with_examples(() => {
+    write_file(
+      "farm.csv",
+      """
+        name,kg,protein,moisture,undersized,note
+        spare,0,0,0,0,empty
+        thin,1000,1,0.1,0,"swept, then bagged"
+        """,
+    )
+    expect run_command("loads buyer.json farm.csv")
+      == CommandResult { stdout: low_protein_report.utf8_lossy() }
+  })
+}
+
 const blend_report: [u8] = embed "../test/blend.out"
 
 fn run_blend(arguments: Str) -> CommandResult {
