@@ -29,6 +29,11 @@ fn has_split_cell(line: Str) -> Bool {
 }
 
 pub fn parse(text: Str) -> List<Lot> {
+  // No wheat that gets graded has less than 1% protein.
+  claim if succeeds {
+    every lot in result { lot.kg == 0 or lot.readings.protein >= 1 }
+  }
+
   if text.lines().find_where(has_split_cell) is some(at) { fail SplitCell { line: at + 1 } }
 
   csv.decode<Row>(text, ',', csv.RecordOptions { trim_cells: true }).map(row => Lot {

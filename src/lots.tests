@@ -100,3 +100,17 @@ test "a quote that isn't closed is found behind a byte-order mark" {
   expect refusal_of("\u{feff}\"note\nmore\",{header}")
     == "a cell runs over a line, or a quote isn't closed, on line 1"
 }
+
+test "a row is refused just if it has weight and under 1% protein, whatever else it reads" (
+  kg: Kg,
+  readings: Readings,
+) {
+  protein = each(readings.protein, 0, 0.9999, 1)
+  text = "{header}a,900,12,11,3\nb,{kg},{protein},{readings.moisture},{readings.undersized}\n"
+  if kg > 0 and protein.units < 10_000 {
+    expect refusal_of(text)
+      == "protein is under 1%, but readings are percentages (14.2, not 0.142), on line 3"
+  } else {
+    expect parse(text)[1] == Lot { name: "b", kg, readings: Readings { ..readings, protein } }
+  }
+}
