@@ -160,6 +160,9 @@ the tester did. Other columns are ignored.
 - **No cell may run over a line,** in any column, even a real note. Otherwise two ditto marks (")
   would hide the loads between them. The file is refused, with the line where that row starts.
   Quoted cells on one line are fine.
+- **Protein has to be at least 1%,** before rounding, unless the row weighs 0 kg. Otherwise the file
+  is refused, with that row's line. This catches readings written as fractions (0.142 for 14.2%).
+  No other slip is guessed at.
 
 **The buyer's table** is JSON, like [examples/buyer.json](examples/buyer.json), whose numbers are
 made up. A field that isn't listed here is refused.
@@ -172,8 +175,9 @@ made up. A field that isn't listed here is refused.
 | `bonuses`, `deductions` | Each adds or takes `per_point` for every percentage point, pro rata, that a rounded `reading` is on one `side` (`above` or `below`) of `from`. It stops counting at `to`, if that's given |
 
 ## What's proved
-The proofs cover the calculations. Reading your files, getting the old estimator's promise, and
-putting the right figures in each line of the report are only tested.
+The proofs cover the calculations, and that no row with weight and under 1% protein is accepted. The
+rest of reading your files, getting the old estimator's promise, and putting the right figures in
+each line of the report are only tested.
 
 **Grades and prices**
 - Each reading of a load or a blend is rounded once from its exact value, as the table says. A blend

@@ -7,6 +7,8 @@ import ./readings { Kg, Percent, Readings }
 pub data Lot { name: Name, kg: Kg, readings: Readings }
 
 data Row { name: Name, kg: Kg, protein: Percent, moisture: Percent, undersized: Percent }
+  where kg == 0 or protein >= 1,
+    "protein is under 1%, but readings are percentages (14.2, not 0.142)"
 
 Row is csv.Csv
 
