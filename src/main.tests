@@ -151,6 +151,26 @@ test "a suggestion that's on a limit has its caution even if it empties the bins
   })
 }
 
+const near_loss_report: [u8] = embed "../test/near_loss_blend.out"
+
+test "a suggestion that's a kilogram from a loss in the same grade has a caution" with scenarios {
+  with_examples(() => {
+    write_file("buyer.json", buyer.replace(`"protein": {"places": 1`, `"protein": {"places": 0`))
+    write_bins("a,25000,15.5,11,3\nb,25000,11.4,11,3\n")
+    expect run_blend("a b --kg 25000") == CommandResult { stdout: near_loss_report.utf8_lossy() }
+
+    loss = "in the load, it earns 8,625.00, against 8,628.04 unblended.\n"
+    expect run_blend("b a --kg 25000").stdout.ends_with("Careful: with 1 kg more of b {loss}")
+    expect run_blend("a b --kg 25000 --moisture-margin 0.1").stdout
+      .contains("Careful: with 1 kg less of a {loss}Within the margins it's safe as Hard")
+
+    // The figures are for one truck, and b has no kilogram to spare.
+    write_bins("a,37806,15.5,11,3\nb,12194,11.4,11,3\n")
+    expect run_blend("a b --kg 25000 --trucks 2").stdout
+      .contains("Careful: with 1 kg less of a {loss}For 2 trucks: ")
+  })
+}
+
 test "a blend that can't be made is refused" with scenarios {
   with_examples(() => {
     expect run_blend("north south --kg 58001") == refused("the two bins hold only 58,000 kg")
