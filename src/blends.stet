@@ -285,6 +285,29 @@ pub proof fn zero_margins_change_no_suggestion(blend: Blend) {
   prove every first_kg in 0..=blend.kg { blend.true_gain(first_kg) == plain.true_gain(first_kg) }
 }
 
+// What's wrong with a mix that's a kilogram from the suggested one.
+pub type Caution = other_grade(Size?)
+
+// Judges at the farmer's own readings, with margins or without. The bins needn't be able to supply
+// the neighbor, since scales and a bin's weight can be off.
+pub fn Blend.caution(self, first_kg: Int, neighbor_kg: Int) -> Caution? {
+  require 0 <= first_kg <= @kg and 0 <= neighbor_kg <= @kg
+
+  // There's no caution just if the neighbor has the same grade and loses nothing.
+  claim {
+    offer = @table.best_offer(@true_readings(neighbor_kg))
+    first_alone = payment(price_of(@first_offer), neighbor_kg)
+    second_alone = payment(price_of(@second_offer), @kg - neighbor_kg)
+    is_same_grade = offer?.grade == @table.best_offer(@true_readings(first_kg))?.grade
+    (result is none)
+      == (is_same_grade and payment(price_of(offer), @kg) >= first_alone + second_alone)
+  }
+
+  offer = @offer_at(neighbor_kg)
+  if offer?.grade != @offer_at(first_kg)?.grade { return :other_grade(offer?.grade) }
+  none
+}
+
 // What several trucks of one mix take and earn. `safe_paid` is none if there are no margins.
 pub data Totals { first_kg: Kg, second_kg: Kg, paid: Money, paid_apart: Money, safe_paid: Money? }
 

@@ -1,6 +1,6 @@
 // Words the results for the farmer.
 import unicode { Align }
-import ./blends { Blend, Trucks }
+import ./blends { Blend, Caution, Trucks }
 import ./comparison { Letdown }
 import ./grades { Grade, Limit, Money, Offer, Table, payment, price_of, rejected_label }
 import ./lots { Lot }
@@ -159,15 +159,19 @@ fn mix_text(blend: Blend, mix: Mix) -> Text {
   text.add("It earns {paid}, against {money(blend.payment_apart(mix))} unblended.\n")
 
   // The best mix is often the last one inside a limit, which a farmer may not want to risk.
-  // That's so even if it empties a bin, since scales and a bin's weight can be off.
   for (change, word) in [(-1, "less"), (1, "more")] {
-    grade = blend.offer_at(mix.first_kg + change)?.grade
-    if grade == offer?.grade { continue }
+    caution = blend.caution(mix.first_kg, mix.first_kg + change) else continue
     text.add("Careful: with 1 kg {word} of {blend.first.name} in the load, ")
-    text.add("it's {grade_name(blend.table, grade)}.\n")
+    text.add("{caution_text(blend.table, caution)}.\n")
   }
 
   text
+}
+
+fn caution_text(table: Table, caution: Caution) -> Text {
+  match caution {
+    :other_grade(grade) => "it's {grade_name(table, grade)}"
+  }
 }
 
 fn totals_text(blend: Blend, suggestion: Mix?) -> Text {

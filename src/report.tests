@@ -209,13 +209,16 @@ fn expected_supply_note(blend: Blend) -> Text {
 
 // The risk depends only on what's in the load, and not on what's left in the bins.
 fn expected_caution(blend: Blend, grade: Str, neighbor_kg: Int, word: Str) -> Text {
-  neighbor = model.model_offer(blend.table, model.parts_of(blend, neighbor_kg))
-  other = expected_name(blend.table, neighbor)
-  if other == grade {
-    ""
-  } else {
-    "Careful: with 1 kg {word} of east in the load, it's {other}.\n"
-  }
+  parts = model.parts_of(blend, neighbor_kg)
+  start = "Careful: with 1 kg {word} of east in the load"
+  other = expected_name(blend.table, model.model_offer(blend.table, parts))
+  if other != grade { return "{start}, it's {other}.\n" }
+
+  // One of the parts may weigh nothing.
+  blended = model.model_earnings(blend.table, parts)
+  apart = model.model_earnings_apart(blend.table, parts.filter(part => part.1 > 0))
+  if blended >= apart { return "" }
+  "{start}, it earns {cents_text(blended)}, against {cents_text(apart)} unblended.\n"
 }
 
 fn expected_suggestion(blend: Blend) -> Text {
@@ -333,6 +336,27 @@ test "every small order is refused if no mix fills it, and otherwise has the mod
       expect can_fill
       expect for_blend(blend)
         == expected_for_blend(blend, none) + expected_totals(blend, trucks, none)
+    }
+  }
+}
+
+// Generated blends are seldom this close to a loss. Here Good's price steps up with each tenth of
+// protein, and a kilogram can cross a step, a limit or neither, and break even, gain or lose.
+test "every small blend on a stepped price has the model's cautions" {
+  rate = each(Money.units(1000), 100, 400)
+  bonus = Adjustment { reading: :protein, side: :above, from: 12, to: 12.5, per_point: rate }
+  table = table_of([
+    Grade { name: "Good", price: 300, min_protein: 12, bonuses: [bonus] },
+    Grade { name: "Poor", price: each(Money.units(20_000), 280, 299) },
+  ])
+
+  proteins: [Percent; 2] = each([12.6, 11.9], [11.9, 12.6], [13, 11], [11, 13])
+  east = Lot { name: "east", kg: 20, readings: wheat(proteins[0]) }
+  west = Lot { name: "west", kg: 20, readings: wheat(proteins[1]) }
+  for kg in 2..=40 {
+    for given in [none, some(within(0.05))] {
+      blend = Blend(table, east, west, kg, given)
+      expect for_blend(blend) == expected_for_blend(blend, given)
     }
   }
 }
