@@ -24,6 +24,8 @@ None.
 12. With `--trucks`, I'm offered the best qualifying mix that the bins can supply for all the
     trucks, whenever one gains.
 13. Every load in my file is in the `loads` report, or the file is refused.
+14. A suggestion is never one swapped kilogram from a loss, at my readings, without a "Careful"
+    line.
 
 ## Other rules
 - The old estimator rounds to hundredths and then to tenths, finds a rung for each reading
@@ -39,8 +41,6 @@ None.
 - A price is rounded to the cent once, after all of its adjustments, and a payment once more. Half a
   cent goes up.
 - A blend takes at least a kilogram from each of two different bins.
-- A suggestion has a "Careful" line if swapping one kilogram between its two wheats would change
-  its grade, even if a bin has none to spare. A limit that's further off gets no such line.
 - The old estimator's ladder is the table's grades from the highest base price down.
 - A warning names the first limit of the promised grade that's missed, in the order protein,
   moisture, undersized. If none is missed, it blames deductions.
@@ -59,6 +59,6 @@ None.
   readings vary independently.
 - A safe grade is named even if its safe price is 0.00.
 - A load's payment at the safe price is rounded to the cent before "At risk" is worked out.
-- With margins, a mix's grade may upgrade one bin and its safe grade the other. Its "Careful" lines
-  are about its ordinary grade. A range also ends where its safe grade changes.
+- With margins, a mix's grade may upgrade one bin and its safe grade the other. A range also ends
+  where its safe grade changes.
 - The trucks may empty a bin exactly. Each of them takes at least a kilogram from each bin.

@@ -48,6 +48,15 @@ It earns 8,250.00, against 6,099.16 unblended.
 Careful: with 1 kg less of north in the load, it's Standard.
 ```
 
+A "Careful" line says if swapping one kilogram between the two wheats would change the grade, or
+would keep it but earn less than that mix's own wheat would unblended. It goes by your own readings,
+with margins or without, and is given even if a bin has no kilogram to spare. Nothing further off
+than a kilogram gets one.
+
+```
+Careful: with 1 kg less of a in the load, it earns 8,625.00, against 8,628.04 unblended.
+```
+
 The time grows with the load and the table. A truckload takes a moment, but 100,000 tonnes take
 several seconds on the example's table, and about a minute on 15 grades with six adjustments each.
 
@@ -199,6 +208,8 @@ each line of the report are only tested.
   your readings, it earns more than its wheat would unblended.
 - Without margins, it's the upgrade that gains most for that load size. A tie goes to the mix with
   least of the first bin. There's a suggestion whenever an upgrade gains anything.
+- A swapped kilogram is judged to need a "Careful" line exactly when it changes the grade or makes a
+  loss, at your readings. Asking that of both swaps, and wording the lines, are only tested.
 - A range's grade, safe grade and upgrades are right for every mix in it. Its two prices are the
   lowest and the highest that its mixes get, whichever mixes those are. So are its two safe prices.
 - Each total for several trucks is exactly one truck's weight or payment times their number.
@@ -234,8 +245,8 @@ mix the bins allow is in exactly one range, and that no other mix is in any.
 - Reading the files and the command line, telling names apart, finding a bin by its name, and
   refusing to blend a bin with itself.
 - The printed reports: which values go in each row and sentence, the count of disappointments, the
-  "Careful" lines, what's at risk and its total, the gain with no margins, which reason is given for
-  bins that are too small, and that the ranges are in order and each differs from its
+  figures in a "Careful" line, what's at risk and its total, the gain with no margins, which reason
+  is given for bins that are too small, and that the ranges are in order and each differs from its
   neighbors.
 
 Both reports are compared, whole, with ones written from a slow model, with margins and without. Its

@@ -286,7 +286,7 @@ pub proof fn zero_margins_change_no_suggestion(blend: Blend) {
 }
 
 // What's wrong with a mix that's a kilogram from the suggested one.
-pub type Caution = other_grade(Size?)
+pub type Caution = other_grade(Size?) | loss(paid: Money, paid_apart: Money)
 
 // Judges at the farmer's own readings, with margins or without. The bins needn't be able to supply
 // the neighbor, since scales and a bin's weight can be off.
@@ -305,7 +305,8 @@ pub fn Blend.caution(self, first_kg: Int, neighbor_kg: Int) -> Caution? {
 
   offer = @offer_at(neighbor_kg)
   if offer?.grade != @offer_at(first_kg)?.grade { return :other_grade(offer?.grade) }
-  none
+  (paid, paid_apart) = (payment(price_of(offer), @kg), @payment_apart(@mix(neighbor_kg)))
+  if paid < paid_apart { :loss(paid, paid_apart) } else { none }
 }
 
 // What several trucks of one mix take and earn. `safe_paid` is none if there are no margins.

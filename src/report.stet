@@ -158,7 +158,7 @@ fn mix_text(blend: Blend, mix: Mix) -> Text {
   text.add("It's {grade_name(blend.table, offer?.grade)}, with {reading_texts.join(", ")}.\n")
   text.add("It earns {paid}, against {money(blend.payment_apart(mix))} unblended.\n")
 
-  // The best mix is often the last one inside a limit, which a farmer may not want to risk.
+  // The best mix is often the last one before a limit or a step in price, which is a risk.
   for (change, word) in [(-1, "less"), (1, "more")] {
     caution = blend.caution(mix.first_kg, mix.first_kg + change) else continue
     text.add("Careful: with 1 kg {word} of {blend.first.name} in the load, ")
@@ -171,6 +171,7 @@ fn mix_text(blend: Blend, mix: Mix) -> Text {
 fn caution_text(table: Table, caution: Caution) -> Text {
   match caution {
     :other_grade(grade) => "it's {grade_name(table, grade)}"
+    :loss(paid, paid_apart) => "it earns {money(paid)}, against {money(paid_apart)} unblended"
   }
 }
 
