@@ -20,7 +20,7 @@ None.
 9. Margins of zero give the same grades, prices and suggestion as no margins.
 10. Each total for several trucks is exactly the figure shown for one truck times the number of
     trucks, to the kilogram and the cent.
-11. Without `--trucks`, every answer is as it was before that option, and as fast.
+11. Without `--trucks`, every answer is for a single truck, and that option costs no time.
 12. With `--trucks`, I'm offered the best qualifying mix that the bins can supply for all the
     trucks, whenever one gains.
 13. Every load in my file is in the `loads` report, or the file is refused.
@@ -41,7 +41,8 @@ None.
 - A price is rounded to the cent once, after all of its adjustments, and a payment once more. Half a
   cent goes up.
 - A blend takes at least a kilogram from each of two different bins.
-- The old estimator's ladder is the table's grades from the highest base price down.
+- The old estimator's ladder is the table's grades from the highest base price down. Grades of one
+  base price keep the table's order.
 - A warning names the first limit of the promised grade that's missed, in the order protein,
   moisture, undersized. If none is missed, it blames deductions.
 - A reading with more than four places is refused, since shortening it would round it twice. Zeros
