@@ -4,6 +4,7 @@ import ./samples { DrawnName, sample_table, wheat }
 
 const buyer: [u8] = embed "../examples/buyer.json"
 const farm: [u8] = embed "../examples/farm.csv"
+const reports = embed "../test/reports/"
 
 fn with_examples(scene: fn()) {
   scenarios.run(main, autostart: false, () => {
@@ -17,16 +18,19 @@ fn write_bins(rows: Str) {
   write_file("farm.csv", "name,kg,protein,moisture,undersized\n{rows}")
 }
 
+// A run that succeeds, and prints the report that has this name in test/reports.
+fn printed(name: Str) -> CommandResult {
+  (_, text) = reports.first_where(file => file.0 == name) else panic("no report has that name")
+  CommandResult { stdout: text.utf8_lossy() }
+}
+
 fn refused(message: Str) -> CommandResult {
   CommandResult { exit_code: 1, stderr: "wheat: {message}\n" }
 }
 
-const loads_report: [u8] = embed "../test/loads.out"
-
 test "the example's loads are graded both ways" with scenarios {
   with_examples(() => {
-    expect run_command("loads buyer.json farm.csv")
-      == CommandResult { stdout: loads_report.utf8_lossy() }
+    expect run_command("loads buyer.json farm.csv") == printed("loads.out")
   })
 }
 
@@ -90,8 +94,6 @@ test "a file with wheat under 1% protein is refused" with scenarios {
   })
 }
 
-const low_protein_report: [u8] = embed "../test/low_protein_loads.out"
-
 test "an empty bin may have no protein, and wheat may have just 1%" with scenarios {
   with_examples(() => {
     write_file(
@@ -102,12 +104,9 @@ test "an empty bin may have no protein, and wheat may have just 1%" with scenari
         thin,1000,1,0.1,0,"swept, then bagged"
         """,
     )
-    expect run_command("loads buyer.json farm.csv")
-      == CommandResult { stdout: low_protein_report.utf8_lossy() }
+    expect run_command("loads buyer.json farm.csv") == printed("low_protein_loads.out")
   })
 }
-
-const blend_report: [u8] = embed "../test/blend.out"
 
 fn run_blend(arguments: Str) -> CommandResult {
   run_command("blend buyer.json farm.csv {arguments}")
@@ -115,8 +114,7 @@ fn run_blend(arguments: Str) -> CommandResult {
 
 test "the example's blend has its ranges and a suggestion" with scenarios {
   with_examples(() => {
-    expect run_blend("north south --kg 25000")
-      == CommandResult { stdout: blend_report.utf8_lossy() }
+    expect run_blend("north south --kg 25000") == printed("blend.out")
   })
 }
 
@@ -151,13 +149,11 @@ test "a suggestion that's on a limit has its caution even if it empties the bins
   })
 }
 
-const near_loss_report: [u8] = embed "../test/near_loss_blend.out"
-
 test "a suggestion that's a kilogram from a loss in the same grade has a caution" with scenarios {
   with_examples(() => {
     write_file("buyer.json", buyer.replace(`"protein": {"places": 1`, `"protein": {"places": 0`))
     write_bins("a,25000,15.5,11,3\nb,25000,11.4,11,3\n")
-    expect run_blend("a b --kg 25000") == CommandResult { stdout: near_loss_report.utf8_lossy() }
+    expect run_blend("a b --kg 25000") == printed("near_loss_blend.out")
 
     loss = "in the load, it earns 8,625.00, against 8,628.04 unblended.\n"
     expect run_blend("b a --kg 25000").stdout.ends_with("Careful: with 1 kg more of b {loss}")
@@ -212,7 +208,6 @@ test "a blend is made just when its names pick out two different bins, and it's 
 }
 
 const usual_margins = "--protein-margin 0.2 --moisture-margin 0.2 --undersized-margin 0.5"
-const margin_loads_report: [u8] = embed "../test/margin_loads.out"
 
 test "with margins, each load has its safe grade, its safe price and what's at risk"
     with scenarios {
@@ -227,13 +222,11 @@ test "with margins, each load has its safe grade, its safe price and what's at r
       """
 
     write_file("farm.csv", farm.utf8_lossy() + near_limits)
-    expect run_command("loads buyer.json farm.csv {usual_margins}")
-      == CommandResult { stdout: margin_loads_report.utf8_lossy() }
+    expect run_command("loads buyer.json farm.csv {usual_margins}") == printed("margin_loads.out")
   })
 }
 
 const awkward_buyer: [u8] = embed "../test/awkward.json"
-const awkward_loads_report: [u8] = embed "../test/awkward_loads.out"
 
 test "margins allow for dips, ties, each way of rounding and wheat astride grades" with scenarios {
   with_examples(() => {
@@ -252,8 +245,7 @@ test "margins allow for dips, ties, each way of rounding and wheat astride grade
         """,
     )
     margins = "--protein-margin 0.25 --moisture-margin 0.25 --undersized-margin 0.5"
-    expect run_command("loads buyer.json farm.csv {margins}")
-      == CommandResult { stdout: awkward_loads_report.utf8_lossy() }
+    expect run_command("loads buyer.json farm.csv {margins}") == printed("awkward_loads.out")
   })
 }
 
@@ -299,37 +291,27 @@ test "an option that's given twice is a wrong command line, even with the same v
   })
 }
 
-const margin_blend_report: [u8] = embed "../test/margin_blend.out"
-
 test "with margins, a blend has safe grades, a safe suggestion and its cost" with scenarios {
   with_examples(() => {
-    expect run_blend("north south --kg 25000 {usual_margins}")
-      == CommandResult { stdout: margin_blend_report.utf8_lossy() }
+    expect run_blend("north south --kg 25000 {usual_margins}") == printed("margin_blend.out")
   })
 }
-
-const zero_margin_blend_report: [u8] = embed "../test/zero_margin_blend.out"
 
 test "margins of zero give the same suggestion, with its caution" with scenarios {
   with_examples(() => {
     expect run_blend("north south --kg 25000 --moisture-margin 0")
-      == CommandResult { stdout: zero_margin_blend_report.utf8_lossy() }
+      == printed("zero_margin_blend.out")
   })
 }
-
-const unsafe_blend_report: [u8] = embed "../test/unsafe_blend.out"
 
 test "if no mix is safe, the report still says what the best one would gain" with scenarios {
   with_examples(() => {
     write_file("farm.csv", farm.utf8_lossy() + "high,10000,13.9,12,3\nlow,10000,12,12,3\n")
-    expect run_blend("high low --kg 20000 --protein-margin 0.1")
-      == CommandResult { stdout: unsafe_blend_report.utf8_lossy() }
+    expect run_blend("high low --kg 20000 --protein-margin 0.1") == printed("unsafe_blend.out")
     expect run_blend("north ridge --kg 40000 --protein-margin 0.1").stdout.lines().last()
       == "No mix safely reaches a better grade and earns more than its wheat would unblended."
   })
 }
-
-const crossed_blend_report: [u8] = embed "../test/crossed_blend.out"
 
 test "a mix's grade may upgrade one bin, and its safe grade the other" with scenarios {
   with_examples(() => {
@@ -347,8 +329,7 @@ test "a mix's grade may upgrade one bin, and its safe grade the other" with scen
         """,
     )
     write_file("farm.csv", farm.utf8_lossy() + "dry,600,11.0,10,3\nwet,1000,13.0,13.9,3\n")
-    expect run_blend("dry wet --kg 1000 --moisture-margin 1")
-      == CommandResult { stdout: crossed_blend_report.utf8_lossy() }
+    expect run_blend("dry wet --kg 1000 --moisture-margin 1") == printed("crossed_blend.out")
   })
 }
 
@@ -371,39 +352,27 @@ fn with_large_bins(scene: fn()) {
   })
 }
 
-const trucks_report: [u8] = embed "../test/trucks_blend.out"
-const most_trucks_report: [u8] = embed "../test/most_trucks_blend.out"
-
 test "with trucks, the report ends with their totals" with scenarios {
   with_large_bins(() => {
-    expect run_blend("east west --kg 25000 --trucks 3")
-      == CommandResult { stdout: trucks_report.utf8_lossy() }
-    expect run_blend("silo bunker --kg 2777 --trucks 1000")
-      == CommandResult { stdout: most_trucks_report.utf8_lossy() }
+    expect run_blend("east west --kg 25000 --trucks 3") == printed("trucks_blend.out")
+    expect run_blend("silo bunker --kg 2777 --trucks 1000") == printed("most_trucks_blend.out")
   })
 }
-
-const trucks_margin_report: [u8] = embed "../test/trucks_margin_blend.out"
-const one_truck_report: [u8] = embed "../test/one_truck_blend.out"
 
 test "with trucks and margins, the safe total comes last" with scenarios {
   with_large_bins(() => {
     expect run_blend("low high --kg 24333 --protein-margin 0.2 --moisture-margin 0.2 --trucks 6")
-      == CommandResult { stdout: trucks_margin_report.utf8_lossy() }
+      == printed("trucks_margin_blend.out")
     expect run_blend("west east --kg 25000 {usual_margins} --trucks 1")
-      == CommandResult { stdout: one_truck_report.utf8_lossy() }
+      == printed("one_truck_blend.out")
   })
 }
 
-const trucks_no_mix_report: [u8] = embed "../test/trucks_no_mix_blend.out"
-const trucks_unsafe_report: [u8] = embed "../test/trucks_unsafe_blend.out"
-
 test "with no suggestion there are no totals" with scenarios {
   with_large_bins(() => {
-    expect run_blend("low creek --kg 25000 --trucks 2")
-      == CommandResult { stdout: trucks_no_mix_report.utf8_lossy() }
+    expect run_blend("low creek --kg 25000 --trucks 2") == printed("trucks_no_mix_blend.out")
     expect run_blend("east west --kg 25000 --protein-margin 3 --trucks 4")
-      == CommandResult { stdout: trucks_unsafe_report.utf8_lossy() }
+      == printed("trucks_unsafe_blend.out")
   })
 }
 
@@ -420,17 +389,13 @@ test "the mix changes once the trucks would need more of it than a bin holds" wi
   })
 }
 
-const two_trucks_report: [u8] = embed "../test/two_trucks_blend.out"
-const short_bins_report: [u8] = embed "../test/short_bins_margin_blend.out"
-
 test "with trucks, only the mixes that the bins can supply for them all are considered"
     with scenarios {
   with_examples(() => {
-    expect run_blend("north south --kg 25000 --trucks 2")
-      == CommandResult { stdout: two_trucks_report.utf8_lossy() }
+    expect run_blend("north south --kg 25000 --trucks 2") == printed("two_trucks_blend.out")
     write_bins("north,8999,14.2,11.8,3.1\nsouth,70000,8.8,11.2,2.4\n")
     expect run_blend("north south --kg 25000 --protein-margin 0.3 --trucks 3")
-      == CommandResult { stdout: short_bins_report.utf8_lossy() }
+      == printed("short_bins_margin_blend.out")
   })
 }
 
