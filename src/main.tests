@@ -14,8 +14,23 @@ fn with_examples(scene: fn()) {
   })
 }
 
-fn write_bins(rows: Str) {
-  write_file("farm.csv", "name,kg,protein,moisture,undersized\n{rows}")
+const usual_header = "name,kg,protein,moisture,undersized\n"
+const noted_header = "name,kg,protein,moisture,undersized,note\n"
+const example_rows: Text = farm.utf8_lossy().trim_prefix(usual_header)
+
+// These bins hold enough for many trucks.
+const large_rows = """
+  east,150000,14.2,11.8,3.1
+  west,200000,8.8,11.2,2.4
+  high,180000,14.6,13.3,3.0
+  low,160000,12.1,12.4,4.1
+  creek,90000,12.4,12.1,4.2
+  silo,3000000,13.9,12.9,3.3
+  bunker,4000000,12.2,13.2,4.4
+  """
+
+fn write_bins(rows: Str, header: Str = usual_header, file: Str = "farm.csv") {
+  write_file(file, header + rows)
 }
 
 // A run that succeeds, and prints the report that has this name in test/reports.
@@ -45,7 +60,7 @@ test "readings are shown as the buyer rounds them" with scenarios {
          "grades": [\{"name": "Any", "price": 100, "max_undersized": 3}]}
         """,
     )
-    write_file("one.csv", "name,kg,protein,moisture,undersized\na,1000,10.99,12.3456,3.001\n")
+    write_bins("a,1000,10.99,12.3456,3.001\n", file: "one.csv")
     row = run_command("loads buyer.json one.csv").stdout.lines()[1]
     expect row.words().list().join(" ")
       == "a 1,000 10% 12.3456% 3.01% (rejected) 0.00 0.00 Any 100.00 undersized over 3%"
@@ -54,7 +69,7 @@ test "readings are shown as the buyer rounds them" with scenarios {
 
 test "a bad file is named, and nothing is printed" with scenarios {
   with_examples(() => {
-    write_file("bad.csv", farm.utf8_lossy() + "late,5,11,111,3\n")
+    write_bins(example_rows + "late,5,11,111,3\n", file: "bad.csv")
     expect run_command("loads buyer.json bad.csv")
       == refused("bad.csv: moisture: must be 0 to 100, on line 8")
     expect run_command("loads farm.csv farm.csv")
@@ -66,15 +81,13 @@ test "a bad file is named, and nothing is printed" with scenarios {
 
 test "a file whose ditto marks would swallow a load is refused" with scenarios {
   with_examples(() => {
-    write_file(
-      "farm.csv",
+    rows = """
+      a,18000,14.2,11.8,3.1,dry
+      b,20000,14.2,11.8,3.1,"
+      c,21000,14.2,11.8,3.1,"
       """
-        name,kg,protein,moisture,undersized,note
-        a,18000,14.2,11.8,3.1,dry
-        b,20000,14.2,11.8,3.1,"
-        c,21000,14.2,11.8,3.1,"
-        """,
-    )
+
+    write_bins(rows, noted_header)
     command = each("loads buyer.json farm.csv", "blend buyer.json farm.csv a b --kg 25000")
     expect run_command(command)
       == refused("farm.csv: a cell runs over a line, or a quote isn't closed, on line 3")
@@ -89,21 +102,19 @@ test "a file with wheat under 1% protein is refused" with scenarios {
     expect run_command(command) == refused("{message}, on line 3")
 
     // The comma in the weight makes up for the missing note.
-    write_file("farm.csv", "name,kg,protein,moisture,undersized,note\nnorth,18,000,14.2,11.8,3.1\n")
+    write_bins("north,18,000,14.2,11.8,3.1\n", noted_header)
     expect run_command(command) == refused("{message}, on line 2")
   })
 }
 
 test "an empty bin may have no protein, and wheat may have just 1%" with scenarios {
   with_examples(() => {
-    write_file(
-      "farm.csv",
+    rows = """
+      spare,0,0,0,0,empty
+      thin,1000,1,0.1,0,"swept, then bagged"
       """
-        name,kg,protein,moisture,undersized,note
-        spare,0,0,0,0,empty
-        thin,1000,1,0.1,0,"swept, then bagged"
-        """,
-    )
+
+    write_bins(rows, noted_header)
     expect run_command("loads buyer.json farm.csv") == printed("low_protein_loads.out")
   })
 }
@@ -141,7 +152,7 @@ test "a load that empties both bins has one mix, which needn't be worth making" 
 test "a suggestion that's on a limit has its caution even if it empties the bins" with scenarios {
   with_examples(() => {
     // Together they have exactly 12.95% protein, which only just rounds up to Hard's limit.
-    write_file("farm.csv", farm.utf8_lossy() + "high,10000,13.9,11,3\nlow,10000,12,11,3\n")
+    write_bins(example_rows + "high,10000,13.9,11,3\nlow,10000,12,11,3\n")
     expect run_blend("high low --kg 20000").stdout.lines().last()
       == "Careful: with 1 kg less of high in the load, it's Standard."
     expect run_blend("low high --kg 20000").stdout.lines().last()
@@ -176,7 +187,7 @@ test "a blend that can't be made is refused" with scenarios {
     expect run_blend("north west --kg 100") == refused("no bin is named west")
     expect run_blend("north south --kg {each("1", "2.5", "100000001")}").exit_code == 2
 
-    write_file("farm.csv", farm.utf8_lossy() + "north,5,11,11,3\nswept,0,11,11,3\n")
+    write_bins(example_rows + "north,5,11,11,3\nswept,0,11,11,3\n")
     expect run_blend("north south --kg 100") == refused("more than one bin is named north")
     expect run_blend("south swept --kg 100") == refused("the bin swept is empty")
   })
@@ -184,7 +195,7 @@ test "a blend that can't be made is refused" with scenarios {
 
 test "a bin is found by its name as it reads" with scenarios {
   with_examples(() => {
-    write_file("farm.csv", farm.utf8_lossy() + "north\u{a0},5,11,11,3\nSu\u{308}d,900,11,11,3\n")
+    write_bins(example_rows + "north\u{a0},5,11,11,3\nSu\u{308}d,900,11,11,3\n")
     expect run_blend("north south --kg 100") == refused("more than one bin is named north")
     expect run_blend("Süd south --kg 100").stdout.lines()[1].words().get(1) == "900"
     expect run_blend("Süd Su\u{308}d --kg 1800") == refused("a blend needs two different bins")
@@ -221,7 +232,7 @@ test "with margins, each load has its safe grade, its safe price and what's at r
       small,10000,10,12,4.55
       """
 
-    write_file("farm.csv", farm.utf8_lossy() + near_limits)
+    write_bins(example_rows + near_limits)
     expect run_command("loads buyer.json farm.csv {usual_margins}") == printed("margin_loads.out")
   })
 }
@@ -231,19 +242,17 @@ const awkward_buyer: [u8] = embed "../test/awkward.json"
 test "margins allow for dips, ties, each way of rounding and wheat astride grades" with scenarios {
   with_examples(() => {
     write_file("buyer.json", awkward_buyer)
-    write_file(
-      "farm.csv",
+    rows = """
+      dip,10000,12.0,12,3
+      astride,10000,10.55,12,3
+      even,10000,11.25,12.8,3
+      past even,10000,11.25,12.8001,3
+      tie,10000,15,12,2
+      other,10000,15,12,2.6
+      bone dry,10000,15,0.1,0
       """
-        name,kg,protein,moisture,undersized
-        dip,10000,12.0,12,3
-        astride,10000,10.55,12,3
-        even,10000,11.25,12.8,3
-        past even,10000,11.25,12.8001,3
-        tie,10000,15,12,2
-        other,10000,15,12,2.6
-        bone dry,10000,15,0.1,0
-        """,
-    )
+
+    write_bins(rows)
     margins = "--protein-margin 0.25 --moisture-margin 0.25 --undersized-margin 0.5"
     expect run_command("loads buyer.json farm.csv {margins}") == printed("awkward_loads.out")
   })
@@ -306,7 +315,7 @@ test "margins of zero give the same suggestion, with its caution" with scenarios
 
 test "if no mix is safe, the report still says what the best one would gain" with scenarios {
   with_examples(() => {
-    write_file("farm.csv", farm.utf8_lossy() + "high,10000,13.9,12,3\nlow,10000,12,12,3\n")
+    write_bins(example_rows + "high,10000,13.9,12,3\nlow,10000,12,12,3\n")
     expect run_blend("high low --kg 20000 --protein-margin 0.1") == printed("unsafe_blend.out")
     expect run_blend("north ridge --kg 40000 --protein-margin 0.1").stdout.lines().last()
       == "No mix safely reaches a better grade and earns more than its wheat would unblended."
@@ -328,39 +337,22 @@ test "a mix's grade may upgrade one bin, and its safe grade the other" with scen
            \{"name": "Prime", "price": 310, "min_protein": 12, "max_moisture": 14}]}
         """,
     )
-    write_file("farm.csv", farm.utf8_lossy() + "dry,600,11.0,10,3\nwet,1000,13.0,13.9,3\n")
+    write_bins(example_rows + "dry,600,11.0,10,3\nwet,1000,13.0,13.9,3\n")
     expect run_blend("dry wet --kg 1000 --moisture-margin 1") == printed("crossed_blend.out")
   })
 }
 
-fn with_large_bins(scene: fn()) {
-  with_examples(() => {
-    write_file(
-      "farm.csv",
-      """
-        name,kg,protein,moisture,undersized
-        east,150000,14.2,11.8,3.1
-        west,200000,8.8,11.2,2.4
-        high,180000,14.6,13.3,3.0
-        low,160000,12.1,12.4,4.1
-        creek,90000,12.4,12.1,4.2
-        silo,3000000,13.9,12.9,3.3
-        bunker,4000000,12.2,13.2,4.4
-        """,
-    )
-    scene()
-  })
-}
-
 test "with trucks, the report ends with their totals" with scenarios {
-  with_large_bins(() => {
+  with_examples(() => {
+    write_bins(large_rows)
     expect run_blend("east west --kg 25000 --trucks 3") == printed("trucks_blend.out")
     expect run_blend("silo bunker --kg 2777 --trucks 1000") == printed("most_trucks_blend.out")
   })
 }
 
 test "with trucks and margins, the safe total comes last" with scenarios {
-  with_large_bins(() => {
+  with_examples(() => {
+    write_bins(large_rows)
     expect run_blend("low high --kg 24333 --protein-margin 0.2 --moisture-margin 0.2 --trucks 6")
       == printed("trucks_margin_blend.out")
     expect run_blend("west east --kg 25000 {usual_margins} --trucks 1")
@@ -369,7 +361,8 @@ test "with trucks and margins, the safe total comes last" with scenarios {
 }
 
 test "with no suggestion there are no totals" with scenarios {
-  with_large_bins(() => {
+  with_examples(() => {
+    write_bins(large_rows)
     expect run_blend("low creek --kg 25000 --trucks 2") == printed("trucks_no_mix_blend.out")
     expect run_blend("east west --kg 25000 --protein-margin 3 --trucks 4")
       == printed("trucks_unsafe_blend.out")
@@ -377,7 +370,8 @@ test "with no suggestion there are no totals" with scenarios {
 }
 
 test "the mix changes once the trucks would need more of it than a bin holds" with scenarios {
-  with_large_bins(() => {
+  with_examples(() => {
+    write_bins(large_rows)
     expect run_blend("east west --kg 25000 --trucks 9").stdout
       .contains("For 9 trucks: 27,090 kg of east and 197,910 kg of west.\n")
     expect run_blend("east west --kg 25000 --trucks 10").stdout
@@ -418,7 +412,7 @@ test "trucks that no one mix can fill are refused, whether or not a mix would ga
 
 test "the refusals of a single truck come before that of several" with scenarios {
   with_examples(() => {
-    write_file("farm.csv", farm.utf8_lossy() + "swept,0,11,11,3\n")
+    write_bins(example_rows + "swept,0,11,11,3\n")
     expect run_blend("north south --kg 58001 --trucks 2")
       == refused("the two bins hold only 58,000 kg")
     expect run_blend("south swept --kg 25000 --trucks 2") == refused("the bin swept is empty")
@@ -428,7 +422,8 @@ test "the refusals of a single truck come before that of several" with scenarios
 }
 
 test "trucks are a whole number from 1 to 1,000, and only for a blend" with scenarios {
-  with_large_bins(() => {
+  with_examples(() => {
+    write_bins(large_rows)
     wrong = ["0", "1001", "-1", "2.5", "some", "99999999999999999999", ""].map(
       trucks => run_blend("east west --kg 100 --trucks {trucks}")
     )
