@@ -1,18 +1,12 @@
-// These tests run the real main on a simulated machine, with the real C code.
+// These tests run the real main on a simulated machine, with the real C code. They're grouped by
+// subject: the command line, the files, `loads`, and then `blend`.
 import server/scenarios { CommandResult, run_command, write_file }
 import ./samples { DrawnName, sample_table, wheat }
 
 const buyer: [u8] = embed "../examples/buyer.json"
+const awkward_buyer: [u8] = embed "../test/awkward.json"
 const farm: [u8] = embed "../examples/farm.csv"
 const reports = embed "../test/reports/"
-
-fn with_examples(scene: fn()) {
-  scenarios.run(main, autostart: false, () => {
-    write_file("buyer.json", buyer)
-    write_file("farm.csv", farm)
-    scene()
-  })
-}
 
 const usual_header = "name,kg,protein,moisture,undersized\n"
 const noted_header = "name,kg,protein,moisture,undersized,note\n"
@@ -29,8 +23,22 @@ const large_rows = """
   bunker,4000000,12.2,13.2,4.4
   """
 
+const usual_margins = "--protein-margin 0.2 --moisture-margin 0.2 --undersized-margin 0.5"
+
+fn with_examples(scene: fn()) {
+  scenarios.run(main, autostart: false, () => {
+    write_file("buyer.json", buyer)
+    write_file("farm.csv", farm)
+    scene()
+  })
+}
+
 fn write_bins(rows: Str, header: Str = usual_header, file: Str = "farm.csv") {
   write_file(file, header + rows)
+}
+
+fn run_blend(arguments: Str) -> CommandResult {
+  run_command("blend buyer.json farm.csv {arguments}")
 }
 
 // A run that succeeds, and prints the report that has this name in test/reports.
@@ -43,29 +51,63 @@ fn refused(message: Str) -> CommandResult {
   CommandResult { exit_code: 1, stderr: "wheat: {message}\n" }
 }
 
-test "the example's loads are graded both ways" with scenarios {
+// ---- The command line ----
+
+test "a missing file name, or a weight that no blend can have, is a wrong command line"
+    with scenarios {
   with_examples(() => {
-    expect run_command("loads buyer.json farm.csv") == printed("loads.out")
+    expect run_command("loads buyer.json").exit_code == 2
+    expect run_blend("north south --kg {each("1", "2.5", "100000001")}").exit_code == 2
   })
 }
 
-test "readings are shown as the buyer rounds them" with scenarios {
+test "a margin that isn't 0 to 5 with up to four places is a wrong command line" with scenarios {
   with_examples(() => {
-    write_file(
-      "buyer.json",
-      """
-        \{"rounding": \{"protein": \{"places": 0, "mode": "down"},
-                       "moisture": \{"places": 4, "mode": "down"},
-                       "undersized": \{"places": 2, "mode": "up"}},
-         "grades": [\{"name": "Any", "price": 100, "max_undersized": 3}]}
-        """,
-    )
-    write_bins("a,1000,10.99,12.3456,3.001\n", file: "one.csv")
-    row = run_command("loads buyer.json one.csv").stdout.lines()[1]
-    expect row.words().list().join(" ")
-      == "a 1,000 10% 12.3456% 3.01% (rejected) 0.00 0.00 Any 100.00 undersized over 3%"
+    option = "--{each("protein", "moisture", "undersized")}-margin"
+    command = each("loads buyer.json farm.csv", "blend buyer.json farm.csv north south --kg 25000")
+    for margin in ["5.0001", "0.12345", "-0.0001", "0.2%", "some", ""] {
+      result = run_command("{command} {option} {margin}")
+      expect (result.exit_code, result.stdout) == (2, "")
+      expect result.stderr.contains(option)
+    }
   })
 }
+
+test "trucks are a whole number from 1 to 1,000, and only for a blend" with scenarios {
+  with_examples(() => {
+    write_bins(large_rows)
+    wrong = ["0", "1001", "-1", "2.5", "some", "99999999999999999999", ""].map(
+      trucks => run_blend("east west --kg 100 --trucks {trucks}")
+    )
+    for result in wrong + [run_command("loads buyer.json farm.csv --trucks 2")] {
+      expect (result.exit_code, result.stdout) == (2, "")
+      expect result.stderr.contains("--trucks")
+    }
+  })
+}
+
+test "an option that's given twice is a wrong command line, even with the same value"
+    with scenarios {
+  with_examples(() => {
+    (loads, blend) = ("loads buyer.json farm.csv", "blend buyer.json farm.csv north south")
+    margin = "--{each("protein", "moisture", "undersized")}-margin"
+    for (command, option) in [
+      ("{loads} {margin} 0.2 {margin} 0.1", margin),
+      ("{loads} {margin}=0.2 {margin} 0.2", margin),
+      ("{blend} {margin} 0 --kg 25000 {margin}=0", margin),
+      ("{blend} --kg 25000 --kg 20000", "--kg"),
+      ("{blend} --kg=25000 --trucks 2 --kg 25000", "--kg"),
+      ("{blend} --kg 25000 --trucks 2 --trucks 1", "--trucks"),
+      ("{blend} --trucks 1 --kg 25000 --trucks=1", "--trucks"),
+    ] {
+      result = run_command(command)
+      expect (result.exit_code, result.stdout) == (2, "")
+      expect result.stderr.contains("{option} was given twice")
+    }
+  })
+}
+
+// ---- The files ----
 
 test "a bad file is named, and nothing is printed" with scenarios {
   with_examples(() => {
@@ -75,7 +117,6 @@ test "a bad file is named, and nothing is printed" with scenarios {
     expect run_command("loads farm.csv farm.csv")
       == refused("farm.csv: must be JSON, but has a syntax error at byte 0")
     expect run_command("loads lost.json farm.csv") == refused("lost.json: no such file or folder")
-    expect run_command("loads buyer.json").exit_code == 2
   })
 }
 
@@ -119,9 +160,155 @@ test "an empty bin may have no protein, and wheat may have just 1%" with scenari
   })
 }
 
-fn run_blend(arguments: Str) -> CommandResult {
-  run_command("blend buyer.json farm.csv {arguments}")
+// ---- Loads ----
+
+test "the example's loads are graded both ways" with scenarios {
+  with_examples(() => {
+    expect run_command("loads buyer.json farm.csv") == printed("loads.out")
+  })
 }
+
+test "readings are shown as the buyer rounds them" with scenarios {
+  with_examples(() => {
+    write_file(
+      "buyer.json",
+      """
+        \{"rounding": \{"protein": \{"places": 0, "mode": "down"},
+                       "moisture": \{"places": 4, "mode": "down"},
+                       "undersized": \{"places": 2, "mode": "up"}},
+         "grades": [\{"name": "Any", "price": 100, "max_undersized": 3}]}
+        """,
+    )
+    write_bins("a,1000,10.99,12.3456,3.001\n", file: "one.csv")
+    row = run_command("loads buyer.json one.csv").stdout.lines()[1]
+    expect row.words().list().join(" ")
+      == "a 1,000 10% 12.3456% 3.01% (rejected) 0.00 0.00 Any 100.00 undersized over 3%"
+  })
+}
+
+// ---- Loads with margins ----
+
+test "with margins, each load has its safe grade, its safe price and what's at risk"
+    with scenarios {
+  with_examples(() => {
+    near_limits = """
+      on floor,10000,13.15,12,3
+      under floor,10000,13.1499,12,3
+      on ceiling,10000,11.3499,12,3
+      over ceiling,10000,11.35,12,3
+      damp,10000,10,13.85,3
+      small,10000,10,12,4.55
+      """
+
+    write_bins(example_rows + near_limits)
+    expect run_command("loads buyer.json farm.csv {usual_margins}") == printed("margin_loads.out")
+  })
+}
+
+test "margins allow for dips, ties, each way of rounding and wheat astride grades" with scenarios {
+  with_examples(() => {
+    write_file("buyer.json", awkward_buyer)
+    rows = """
+      dip,10000,12.0,12,3
+      astride,10000,10.55,12,3
+      even,10000,11.25,12.8,3
+      past even,10000,11.25,12.8001,3
+      tie,10000,15,12,2
+      other,10000,15,12,2.6
+      bone dry,10000,15,0.1,0
+      """
+
+    write_bins(rows)
+    margins = "--protein-margin 0.25 --moisture-margin 0.25 --undersized-margin 0.5"
+    expect run_command("loads buyer.json farm.csv {margins}") == printed("awkward_loads.out")
+  })
+}
+
+test "any one margin, even of 0, brings in the safe columns" with scenarios {
+  with_examples(() => {
+    option = "--{each("protein", "moisture", "undersized")}-margin"
+    expect run_command("loads buyer.json farm.csv {option} 0").stdout.lines().last()
+      == "At risk within the margins: 0.00."
+    expect run_command("loads buyer.json farm.csv {option} 5").exit_code == 0
+  })
+}
+
+// ---- Finding a blend's bins, and refusing a blend ----
+
+test "a bin is found by its name as it reads" with scenarios {
+  with_examples(() => {
+    write_bins(example_rows + "north\u{a0},5,11,11,3\nSu\u{308}d,900,11,11,3\n")
+    expect run_blend("north south --kg 100") == refused("more than one bin is named north")
+    expect run_blend("Süd south --kg 100").stdout.lines()[1].words().get(1) == "900"
+    expect run_blend("Süd Su\u{308}d --kg 1800") == refused("a blend needs two different bins")
+  })
+}
+
+test "a blend is made just when its names pick out two different bins, and it's made from those" (
+  listed: [DrawnName; 3],
+  asked: [DrawnName; 2],
+) {
+  // Each bin's weight says which one it is.
+  bins = List.filled_by(3, at => Lot { name: listed[at].build(), kg: at + 1, readings: wheat(12) })
+  meant = asked.map(name => bins.filter(bin => listed[bin.kg - 1].label == name.label))
+  (first, second) = (asked[0].build(), asked[1].build())
+  if meant[0].size == 1 and meant[1].size == 1 and meant[0] != meant[1] {
+    blend = choose_blend(sample_table(), bins, first, second, 2)
+    expect (blend.first, blend.second) == (meant[0][0], meant[1][0])
+  } else {
+    expect choose_blend(sample_table(), bins, first, second, 2) fails BadInput { .. }
+  }
+}
+
+test "a blend that can't be made is refused" with scenarios {
+  with_examples(() => {
+    expect run_blend("north south --kg 58001") == refused("the two bins hold only 58,000 kg")
+    expect run_blend("north north --kg 20000") == refused("a blend needs two different bins")
+    expect run_blend("north nor --kg 100") == refused("no bin is named nor")
+    expect run_blend("north North --kg 100") == refused("no bin is named North")
+    expect run_blend("north west --kg 100") == refused("no bin is named west")
+
+    write_bins(example_rows + "north,5,11,11,3\nswept,0,11,11,3\n")
+    expect run_blend("north south --kg 100") == refused("more than one bin is named north")
+    expect run_blend("south swept --kg 100") == refused("the bin swept is empty")
+  })
+}
+
+test "trucks that no one mix can fill are refused, whether or not a mix would gain" with scenarios {
+  with_examples(() => {
+    expect run_blend("{each("creek flat", "north south")} --kg 25000 --trucks 1000")
+      == refused("the two bins can't fill 1,000 trucks of 25,000 kg with one mix")
+
+    write_bins(large_rows)
+    for arguments in ["low creek", "east west {usual_margins}"] {
+      expect run_blend("{arguments} --kg 25000 --trucks 1000")
+        == refused("the two bins can't fill 1,000 trucks of 25,000 kg with one mix")
+    }
+
+    // There's wheat enough for both trucks, but neither bin halves into whole kilograms.
+    write_bins("creek,25001,12.946,12.1,4.2\nflat,24999,10.4,13.1,3.6\n")
+    expect run_blend("creek flat --kg 25000 --trucks 2")
+      == refused("the two bins can't fill 2 trucks of 25,000 kg with one mix")
+
+    // The small bin has no kilogram for the third truck.
+    write_bins("small,2,14,11,3\nlarge,90000,12,11,3\n")
+    expect run_blend("{each("small large", "large small")} --kg 25000 --trucks 3")
+      == refused("the two bins can't fill 3 trucks of 25,000 kg with one mix")
+  })
+}
+
+test "the refusals of a single truck come before that of several" with scenarios {
+  with_examples(() => {
+    write_bins(example_rows + "swept,0,11,11,3\n")
+    expect run_blend("north south --kg 58001 --trucks 2")
+      == refused("the two bins hold only 58,000 kg")
+    expect run_blend("south swept --kg 25000 --trucks 2") == refused("the bin swept is empty")
+    expect run_blend("north north --kg 25000 --trucks 2")
+      == refused("a blend needs two different bins")
+  })
+}
+
+// ---- A blend's ranges and suggestion ----
 
 test "the example's blend has its ranges and a suggestion" with scenarios {
   with_examples(() => {
@@ -148,6 +335,8 @@ test "a load that empties both bins has one mix, which needn't be worth making" 
     )
   })
 }
+
+// ---- "Careful" lines ----
 
 test "a suggestion that's on a limit has its caution even if it empties the bins" with scenarios {
   with_examples(() => {
@@ -178,127 +367,7 @@ test "a suggestion that's a kilogram from a loss in the same grade has a caution
   })
 }
 
-test "a blend that can't be made is refused" with scenarios {
-  with_examples(() => {
-    expect run_blend("north south --kg 58001") == refused("the two bins hold only 58,000 kg")
-    expect run_blend("north north --kg 20000") == refused("a blend needs two different bins")
-    expect run_blend("north nor --kg 100") == refused("no bin is named nor")
-    expect run_blend("north North --kg 100") == refused("no bin is named North")
-    expect run_blend("north west --kg 100") == refused("no bin is named west")
-    expect run_blend("north south --kg {each("1", "2.5", "100000001")}").exit_code == 2
-
-    write_bins(example_rows + "north,5,11,11,3\nswept,0,11,11,3\n")
-    expect run_blend("north south --kg 100") == refused("more than one bin is named north")
-    expect run_blend("south swept --kg 100") == refused("the bin swept is empty")
-  })
-}
-
-test "a bin is found by its name as it reads" with scenarios {
-  with_examples(() => {
-    write_bins(example_rows + "north\u{a0},5,11,11,3\nSu\u{308}d,900,11,11,3\n")
-    expect run_blend("north south --kg 100") == refused("more than one bin is named north")
-    expect run_blend("Süd south --kg 100").stdout.lines()[1].words().get(1) == "900"
-    expect run_blend("Süd Su\u{308}d --kg 1800") == refused("a blend needs two different bins")
-  })
-}
-
-test "a blend is made just when its names pick out two different bins, and it's made from those" (
-  listed: [DrawnName; 3],
-  asked: [DrawnName; 2],
-) {
-  // Each bin's weight says which one it is.
-  bins = List.filled_by(3, at => Lot { name: listed[at].build(), kg: at + 1, readings: wheat(12) })
-  meant = asked.map(name => bins.filter(bin => listed[bin.kg - 1].label == name.label))
-  (first, second) = (asked[0].build(), asked[1].build())
-  if meant[0].size == 1 and meant[1].size == 1 and meant[0] != meant[1] {
-    blend = choose_blend(sample_table(), bins, first, second, 2)
-    expect (blend.first, blend.second) == (meant[0][0], meant[1][0])
-  } else {
-    expect choose_blend(sample_table(), bins, first, second, 2) fails BadInput { .. }
-  }
-}
-
-const usual_margins = "--protein-margin 0.2 --moisture-margin 0.2 --undersized-margin 0.5"
-
-test "with margins, each load has its safe grade, its safe price and what's at risk"
-    with scenarios {
-  with_examples(() => {
-    near_limits = """
-      on floor,10000,13.15,12,3
-      under floor,10000,13.1499,12,3
-      on ceiling,10000,11.3499,12,3
-      over ceiling,10000,11.35,12,3
-      damp,10000,10,13.85,3
-      small,10000,10,12,4.55
-      """
-
-    write_bins(example_rows + near_limits)
-    expect run_command("loads buyer.json farm.csv {usual_margins}") == printed("margin_loads.out")
-  })
-}
-
-const awkward_buyer: [u8] = embed "../test/awkward.json"
-
-test "margins allow for dips, ties, each way of rounding and wheat astride grades" with scenarios {
-  with_examples(() => {
-    write_file("buyer.json", awkward_buyer)
-    rows = """
-      dip,10000,12.0,12,3
-      astride,10000,10.55,12,3
-      even,10000,11.25,12.8,3
-      past even,10000,11.25,12.8001,3
-      tie,10000,15,12,2
-      other,10000,15,12,2.6
-      bone dry,10000,15,0.1,0
-      """
-
-    write_bins(rows)
-    margins = "--protein-margin 0.25 --moisture-margin 0.25 --undersized-margin 0.5"
-    expect run_command("loads buyer.json farm.csv {margins}") == printed("awkward_loads.out")
-  })
-}
-
-test "any one margin, even of 0, brings in the safe columns" with scenarios {
-  with_examples(() => {
-    option = "--{each("protein", "moisture", "undersized")}-margin"
-    expect run_command("loads buyer.json farm.csv {option} 0").stdout.lines().last()
-      == "At risk within the margins: 0.00."
-    expect run_command("loads buyer.json farm.csv {option} 5").exit_code == 0
-  })
-}
-
-test "a margin that isn't 0 to 5 with up to four places is a wrong command line" with scenarios {
-  with_examples(() => {
-    option = "--{each("protein", "moisture", "undersized")}-margin"
-    command = each("loads buyer.json farm.csv", "blend buyer.json farm.csv north south --kg 25000")
-    for margin in ["5.0001", "0.12345", "-0.0001", "0.2%", "some", ""] {
-      result = run_command("{command} {option} {margin}")
-      expect (result.exit_code, result.stdout) == (2, "")
-      expect result.stderr.contains(option)
-    }
-  })
-}
-
-test "an option that's given twice is a wrong command line, even with the same value"
-    with scenarios {
-  with_examples(() => {
-    (loads, blend) = ("loads buyer.json farm.csv", "blend buyer.json farm.csv north south")
-    margin = "--{each("protein", "moisture", "undersized")}-margin"
-    for (command, option) in [
-      ("{loads} {margin} 0.2 {margin} 0.1", margin),
-      ("{loads} {margin}=0.2 {margin} 0.2", margin),
-      ("{blend} {margin} 0 --kg 25000 {margin}=0", margin),
-      ("{blend} --kg 25000 --kg 20000", "--kg"),
-      ("{blend} --kg=25000 --trucks 2 --kg 25000", "--kg"),
-      ("{blend} --kg 25000 --trucks 2 --trucks 1", "--trucks"),
-      ("{blend} --trucks 1 --kg 25000 --trucks=1", "--trucks"),
-    ] {
-      result = run_command(command)
-      expect (result.exit_code, result.stdout) == (2, "")
-      expect result.stderr.contains("{option} was given twice")
-    }
-  })
-}
+// ---- Blends with margins ----
 
 test "with margins, a blend has safe grades, a safe suggestion and its cost" with scenarios {
   with_examples(() => {
@@ -342,6 +411,8 @@ test "a mix's grade may upgrade one bin, and its safe grade the other" with scen
   })
 }
 
+// ---- Several trucks ----
+
 test "with trucks, the report ends with their totals" with scenarios {
   with_examples(() => {
     write_bins(large_rows)
@@ -369,20 +440,6 @@ test "with no suggestion there are no totals" with scenarios {
   })
 }
 
-test "the mix changes once the trucks would need more of it than a bin holds" with scenarios {
-  with_examples(() => {
-    write_bins(large_rows)
-    expect run_blend("east west --kg 25000 --trucks 9").stdout
-      .contains("For 9 trucks: 27,090 kg of east and 197,910 kg of west.\n")
-    expect run_blend("east west --kg 25000 --trucks 10").stdout
-      .contains("For 10 trucks: 50,000 kg of east and 200,000 kg of west.\n")
-    expect run_blend("west east --kg 25000 --trucks 10").stdout
-      .contains("For 10 trucks: 200,000 kg of west and 50,000 kg of east.\n")
-    expect run_blend("{each("low creek", "east west {usual_margins}")} --kg 25000 --trucks 1000")
-      == refused("the two bins can't fill 1,000 trucks of 25,000 kg with one mix")
-  })
-}
-
 test "with trucks, only the mixes that the bins can supply for them all are considered"
     with scenarios {
   with_examples(() => {
@@ -393,43 +450,14 @@ test "with trucks, only the mixes that the bins can supply for them all are cons
   })
 }
 
-test "trucks that no one mix can fill are refused, whether or not a mix would gain" with scenarios {
-  with_examples(() => {
-    expect run_blend("{each("creek flat", "north south")} --kg 25000 --trucks 1000")
-      == refused("the two bins can't fill 1,000 trucks of 25,000 kg with one mix")
-
-    // There's wheat enough for both trucks, but neither bin halves into whole kilograms.
-    write_bins("creek,25001,12.946,12.1,4.2\nflat,24999,10.4,13.1,3.6\n")
-    expect run_blend("creek flat --kg 25000 --trucks 2")
-      == refused("the two bins can't fill 2 trucks of 25,000 kg with one mix")
-
-    // The small bin has no kilogram for the third truck.
-    write_bins("small,2,14,11,3\nlarge,90000,12,11,3\n")
-    expect run_blend("{each("small large", "large small")} --kg 25000 --trucks 3")
-      == refused("the two bins can't fill 3 trucks of 25,000 kg with one mix")
-  })
-}
-
-test "the refusals of a single truck come before that of several" with scenarios {
-  with_examples(() => {
-    write_bins(example_rows + "swept,0,11,11,3\n")
-    expect run_blend("north south --kg 58001 --trucks 2")
-      == refused("the two bins hold only 58,000 kg")
-    expect run_blend("south swept --kg 25000 --trucks 2") == refused("the bin swept is empty")
-    expect run_blend("north north --kg 25000 --trucks 2")
-      == refused("a blend needs two different bins")
-  })
-}
-
-test "trucks are a whole number from 1 to 1,000, and only for a blend" with scenarios {
+test "the mix changes once the trucks would need more of it than a bin holds" with scenarios {
   with_examples(() => {
     write_bins(large_rows)
-    wrong = ["0", "1001", "-1", "2.5", "some", "99999999999999999999", ""].map(
-      trucks => run_blend("east west --kg 100 --trucks {trucks}")
-    )
-    for result in wrong + [run_command("loads buyer.json farm.csv --trucks 2")] {
-      expect (result.exit_code, result.stdout) == (2, "")
-      expect result.stderr.contains("--trucks")
-    }
+    expect run_blend("east west --kg 25000 --trucks 9").stdout
+      .contains("For 9 trucks: 27,090 kg of east and 197,910 kg of west.\n")
+    expect run_blend("east west --kg 25000 --trucks 10").stdout
+      .contains("For 10 trucks: 50,000 kg of east and 200,000 kg of west.\n")
+    expect run_blend("west east --kg 25000 --trucks 10").stdout
+      .contains("For 10 trucks: 200,000 kg of west and 50,000 kg of east.\n")
   })
 }
