@@ -4,6 +4,7 @@ import server/scenarios { CommandResult, run_command, write_file }
 import ./samples { DrawnName, sample_table, wheat }
 
 const buyer: [u8] = embed "../examples/buyer.json"
+const whole_protein_buyer = buyer.replace(`"protein": {"places": 1`, `"protein": {"places": 0`)
 const awkward_buyer: [u8] = embed "../test/awkward.json"
 const farm: [u8] = embed "../examples/farm.csv"
 const reports = embed "../test/reports/"
@@ -160,6 +161,15 @@ test "an empty bin may have no protein, and wheat may have just 1%" with scenari
   })
 }
 
+test "a misspelled limit is refused, and isn't taken for no limit" with scenarios {
+  with_examples(() => {
+    write_file("buyer.json", buyer.replace("max_protein", "max_protien"))
+    result = run_command("loads buyer.json farm.csv")
+    expect (result.exit_code, result.stdout) == (1, "")
+    expect result.stderr.contains("max_protien isn't allowed here")
+  })
+}
+
 // ---- Loads ----
 
 test "the example's loads are graded both ways" with scenarios {
@@ -183,6 +193,38 @@ test "readings are shown as the buyer rounds them" with scenarios {
     row = run_command("loads buyer.json one.csv").stdout.lines()[1]
     expect row.words().list().join(" ")
       == "a 1,000 10% 12.3456% 3.01% (rejected) 0.00 0.00 Any 100.00 undersized over 3%"
+  })
+}
+
+test "a spreadsheet's file is graded on a table of mixed roundings and tied prices" with scenarios {
+  with_examples(() => {
+    write_file(
+      "buyer.json",
+      """
+        \{"rounding": \{"protein": \{"places": 1, "mode": "half_even"},
+                       "moisture": \{"places": 2, "mode": "up"},
+                       "undersized": \{"places": 0, "mode": "down"}},
+         "grades": [
+           \{"name": "Feed", "price": 230, "max_moisture": 14, "max_undersized": 15},
+           \{"name": "Hard", "price": 340,
+            "min_protein": 13.1, "max_moisture": 13.5, "max_undersized": 6,
+            "deductions": [\{"reading": "moisture", "side": "above", "from": 12.5, "per_point": 8}]},
+           \{"name": "Noodle", "price": 340,
+            "min_protein": 9.5, "max_protein": 11.5, "max_moisture": 12.5, "max_undersized": 4}]}
+        """,
+    )
+    rows = """
+      ,24000,"top, east",3,12,13.05\r
+      ,25000,"tie",3,12.501,13.15\r
+      ,26000,"soft",4.9,12.5,11.5\r
+      ,,,,,\r
+      ,21000,"damp",3,12.5001,10\r
+      ,19000,"small",5.2,12,10\r
+      ,18000,"thin",3,12,9.449\r\n
+      """
+
+    write_bins(rows, "\u{feff}note,kg,name,undersized,moisture,protein\r\n")
+    expect run_command("loads buyer.json farm.csv") == printed("spreadsheet_loads.out")
   })
 }
 
@@ -230,6 +272,21 @@ test "any one margin, even of 0, brings in the safe columns" with scenarios {
     expect run_command("loads buyer.json farm.csv {option} 0").stdout.lines().last()
       == "At risk within the margins: 0.00."
     expect run_command("loads buyer.json farm.csv {option} 5").exit_code == 0
+  })
+}
+
+test "what's at risk is the difference between two rounded payments" with scenarios {
+  with_examples(() => {
+    write_bins("sample,15,14.2,11.8,3.1\nbag,35,13.6,11.8,3.1\nswept,0,13,11,3\n")
+    expect run_command("loads buyer.json farm.csv --protein-margin 0.2")
+      == printed("small_margin_loads.out")
+  })
+}
+
+test "a file with no loads still has the safe columns and a total" with scenarios {
+  with_examples(() => {
+    write_bins("")
+    expect run_command("loads buyer.json farm.csv --moisture-margin 0.2") == printed("no_loads.out")
   })
 }
 
@@ -351,7 +408,7 @@ test "a suggestion that's on a limit has its caution even if it empties the bins
 
 test "a suggestion that's a kilogram from a loss in the same grade has a caution" with scenarios {
   with_examples(() => {
-    write_file("buyer.json", buyer.replace(`"protein": {"places": 1`, `"protein": {"places": 0`))
+    write_file("buyer.json", whole_protein_buyer)
     write_bins("a,25000,15.5,11,3\nb,25000,11.4,11,3\n")
     expect run_blend("a b --kg 25000") == printed("near_loss_blend.out")
 
@@ -364,6 +421,23 @@ test "a suggestion that's a kilogram from a loss in the same grade has a caution
     write_bins("a,37806,15.5,11,3\nb,12194,11.4,11,3\n")
     expect run_blend("a b --kg 25000 --trucks 2").stdout
       .contains("Careful: with 1 kg less of a {loss}For 2 trucks: ")
+  })
+}
+
+test "a grade that only one mix reaches has a caution on each side" with scenarios {
+  with_examples(() => {
+    write_file(
+      "buyer.json",
+      """
+        \{"rounding": \{"protein": \{"places": 4, "mode": "down"},
+                       "moisture": \{"places": 4, "mode": "down"},
+                       "undersized": \{"places": 4, "mode": "down"}},
+         "grades": [\{"name": "Narrow", "price": 400, "min_protein": 11, "max_protein": 11},
+                    \{"name": "High", "price": 200, "min_protein": 11}]}
+        """,
+    )
+    write_bins("east,20000,14,11,3\nwest,20000,9,11,3\n")
+    expect run_blend("east west --kg 25000") == printed("narrow_blend.out")
   })
 }
 
@@ -431,8 +505,19 @@ test "with trucks and margins, the safe total comes last" with scenarios {
   })
 }
 
+test "a caution comes before the lines about margins, and those before the totals" with scenarios {
+  with_examples(() => {
+    write_file("buyer.json", whole_protein_buyer)
+    write_bins("a,40000,15.5,11,3\nb,50000,11.4,11,3\n")
+    expect run_blend("a b --kg 25000 --trucks 2 --moisture-margin 0.1")
+      == printed("every_line_blend.out")
+  })
+}
+
 test "with no suggestion there are no totals" with scenarios {
   with_examples(() => {
+    expect run_blend("north ridge --kg 40000 --trucks 1 --protein-margin 0.1")
+      == printed("one_mix_blend.out")
     write_bins(large_rows)
     expect run_blend("low creek --kg 25000 --trucks 2") == printed("trucks_no_mix_blend.out")
     expect run_blend("east west --kg 25000 --protein-margin 3 --trucks 4")
