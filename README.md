@@ -254,5 +254,5 @@ generated tables have four grades, its readings are from 10% to 12%, and its ble
 kg. It tries every finding, so its margins there are at most two units of the table's last place.
 Beyond those there are only examples, and safe prices with one margin of up to a point. The reports
 for up to 1,000 trucks of such blends are compared with the model's too.
-test/largest.sh runs the heaviest blend and 1,000 trucks on a table of two grades, and
-test/widest_margins.sh a truckload with the widest margins.
+The scripts in test/ run the heaviest blend, 100,000 loads and 1,000 trucks on a table of two
+grades, and a truckload with the widest margins.

@@ -1,17 +1,9 @@
 #!/bin/sh
 # A report that can't be written mustn't look like a success, since its warnings are lost with it.
 set -eu
+. "$(dirname "$0")/helpers.sh"
 
-cat > buyer.json <<'JSON'
-{
-  "rounding": {
-    "protein": {"places": 1, "mode": "half_up"},
-    "moisture": {"places": 1, "mode": "half_up"},
-    "undersized": {"places": 1, "mode": "half_up"}
-  },
-  "grades": [{"name": "Any", "price": 100}]
-}
-JSON
+write_table 1 '{"name": "Any", "price": 100}'
 printf 'name,kg,protein,moisture,undersized\na,1000,12,11,3\n' > loads.csv
 
 code=0

@@ -2,10 +2,7 @@
 # A truckload with the widest margins, on a table that keeps four places and has a grade with all
 # the adjustments that it may. It takes under a second, where trying each finding would never end.
 set -eu
-
-expect_line() {
-  grep -qxF -- "$1" out || { echo "expected '$1', but got: $(tail -n 20 out)"; exit 1; }
-}
+. "$(dirname "$0")/helpers.sh"
 
 # From 5% to 15% protein, Mill's price falls to 295.00 and climbs back to 300.00 a hundred times.
 teeth() {
@@ -18,22 +15,10 @@ teeth() {
   }'
 }
 
-cat > buyer.json <<JSON
-{
-  "rounding": {
-    "protein": {"places": 4, "mode": "half_up"},
-    "moisture": {"places": 4, "mode": "half_up"},
-    "undersized": {"places": 4, "mode": "half_up"}
-  },
-  "grades": [
-    {
-      "name": "Mill", "price": 300, "min_protein": 5,
-      "deductions": [$(teeth 5)], "bonuses": [$(teeth 5.05)]
-    },
-    {"name": "Feed", "price": 200}
-  ]
-}
-JSON
+write_table 4 '
+  {"name": "Mill", "price": 300, "min_protein": 5,
+   "deductions": ['"$(teeth 5)"'], "bonuses": ['"$(teeth 5.05)"']},
+  {"name": "Feed", "price": 200}'
 printf 'name,kg,protein,moisture,undersized\nhigh,25000,14,11,6\nlow,25000,4,13,9\n' > bins.csv
 
 timeout 10 "$PROGRAM" blend buyer.json bins.csv high low --kg 25000 \
