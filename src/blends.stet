@@ -16,13 +16,13 @@ pub type Blend {
   pub readonly table: Table,
   pub readonly first: Lot,
   pub readonly second: Lot,
-  pub readonly kg: LoadKg,
+  pub readonly kg: LoadKg,  // This is the weight of each truck's load.
+  pub readonly trucks: Trucks,
   pub readonly first_offer: Offer?,
   pub readonly second_offer: Offer?,
   pub readonly safe_table: SafeTable?,  // It's none if the farmer gave no margins.
-  pub readonly trucks: Trucks?,         // It's none if the farmer didn't ask for totals.
 }
-  claim has_a_mix(@first, @second, @kg, @trucks else 1)
+  claim has_a_mix(@first, @second, @kg, @trucks)
   claim @first_offer == @table.best_offer(@table.rounding.round_load(@first.readings))
   claim @second_offer == @table.best_offer(@table.rounding.round_load(@second.readings))
   claim if @safe_table is some(safe) { safe.table == @table }
@@ -47,12 +47,11 @@ pub fn Blend.new(
   second: Lot,
   kg: LoadKg,
   margins: Margins? = none,
-  trucks: Trucks? = none,
+  trucks: Trucks = 1,
 ) -> Blend {
   // It's refused only if no mix at all would fill every truck.
-  claim succeeds == any first_kg in 0..=kg {
-    can_supply(first, second, first_kg, kg - first_kg, trucks else 1)
-  }
+  claim succeeds
+    == any first_kg in 0..=kg { can_supply(first, second, first_kg, kg - first_kg, trucks) }
 
   claim if succeeds {
     result.table == table and result.first == first and result.second == second and result.kg == kg
@@ -65,29 +64,21 @@ pub fn Blend.new(
   if first.kg == 0 { fail Refusal.empty_bin(first.name) }
   if second.kg == 0 { fail Refusal.empty_bin(second.name) }
   if first.kg + second.kg < kg { fail Refusal.not_enough_wheat(first.kg + second.kg) }
-  if trucks is some(count) and not has_a_mix(first, second, kg, count) {
-    fail Refusal.too_many_trucks(count)
-  }
+  if not has_a_mix(first, second, kg, trucks) { fail Refusal.too_many_trucks(trucks) }
 
   first_offer = table.offer_for_load(first.readings)
   second_offer = table.offer_for_load(second.readings)
   safe_table = margins.map(given => SafeTable(table, given))
-  blend = Blend { table, first, second, kg, first_offer, second_offer, safe_table, trucks }
+  blend = Blend { table, first, second, kg, trucks, first_offer, second_offer, safe_table }
   prove blend.is_possible(blend.least())
   blend
 }
 
 pub fn Blend.without_margins(self) -> Blend { Blend { ..self, safe_table: none } }
 
-pub fn Blend.truck_count(self) -> Trucks {
-  claim if @trucks is some(given) { result == given } else { result == 1 }
-
-  @trucks else 1
-}
-
 // The least and the most that the first bin can give to each truck.
-pub fn Blend.least(self) -> Kg { max(1, @kg - share_of(@second, @truck_count())) }
-pub fn Blend.most(self) -> Kg { min(share_of(@first, @truck_count()), @kg - 1) }
+pub fn Blend.least(self) -> Kg { max(1, @kg - share_of(@second, @trucks)) }
+pub fn Blend.most(self) -> Kg { min(share_of(@first, @trucks), @kg - 1) }
 
 // The claims use these six terms. They share no helper with the code below, and rest only on
 // functions that have claims of their own.
@@ -99,7 +90,7 @@ spec fn can_supply(first: Lot, second: Lot, first_kg: Int, second_kg: Int, truck
 }
 
 pub spec fn Blend.is_possible(self, first_kg: Int) -> Bool {
-  can_supply(@first, @second, first_kg, @kg - first_kg, @truck_count())
+  can_supply(@first, @second, first_kg, @kg - first_kg, @trucks)
 }
 
 pub spec fn Blend.true_readings(self, first_kg: Int) -> Rounded {
@@ -150,7 +141,7 @@ pub fn Blend.leaves_out_mixes(self) -> Bool {
     can_supply(@first, @second, first_kg, @kg - first_kg, 1) and not @is_possible(first_kg)
   }
 
-  single = Blend { ..self, trucks: none }
+  single = Blend { ..self, trucks: 1 }
   prove single.is_possible(single.least()) and single.is_possible(single.most())
   single.least() < @least() or single.most() > @most()
 }
@@ -218,8 +209,8 @@ pub fn Blend.suggest(self) -> Mix? {
   // either bin holds.
   claim if result is some(mix) {
     mix.first_kg + mix.second_kg == @kg
-      and 1 <= mix.first_kg * @truck_count() <= @first.kg
-      and 1 <= mix.second_kg * @truck_count() <= @second.kg
+      and 1 <= mix.first_kg * @trucks <= @first.kg
+      and 1 <= mix.second_kg * @trucks <= @second.kg
   }
 
   // It really reaches a better grade, and the farm is paid more than without blending.
@@ -320,31 +311,29 @@ pub fn Blend.totals(self, mix: Mix) -> Totals {
   claim result.first_kg <= @first.kg and result.second_kg <= @second.kg
 
   // Each total is exactly one truck's figure times the number of trucks.
-  claim result.first_kg == mix.first_kg * @truck_count()
-  claim result.second_kg == mix.second_kg * @truck_count()
+  claim result.first_kg == mix.first_kg * @trucks
+  claim result.second_kg == mix.second_kg * @trucks
   claim result.paid.units
-    == payment(price_of(@table.best_offer(@true_readings(mix.first_kg))), @kg).units
-      * @truck_count()
+    == payment(price_of(@table.best_offer(@true_readings(mix.first_kg))), @kg).units * @trucks
 
   claim {
     first_alone = payment(price_of(@first_offer), mix.first_kg)
     second_alone = payment(price_of(@second_offer), mix.second_kg)
-    result.paid_apart.units == (first_alone.units + second_alone.units) * @truck_count()
+    result.paid_apart.units == (first_alone.units + second_alone.units) * @trucks
   }
 
   claim if @safe_table is none {
     result.safe_paid is none
   } else {
     safe = payment(price_of(@true_safe_offer(mix.first_kg)), @kg)
-    result.safe_paid is some(total) and total.units == safe.units * @truck_count()
+    result.safe_paid is some(total) and total.units == safe.units * @trucks
   }
 
-  trucks = @truck_count()
   Totals {
-    first_kg: mix.first_kg * trucks,
-    second_kg: mix.second_kg * trucks,
-    paid: payment(price_of(@offer_at(mix.first_kg)), @kg) * trucks,
-    paid_apart: @payment_apart(mix) * trucks,
-    safe_paid: @safe_table.map(_ => payment(price_of(@safe_offer_at(mix.first_kg)), @kg) * trucks),
+    first_kg: mix.first_kg * @trucks,
+    second_kg: mix.second_kg * @trucks,
+    paid: payment(price_of(@offer_at(mix.first_kg)), @kg) * @trucks,
+    paid_apart: @payment_apart(mix) * @trucks,
+    safe_paid: @safe_table.map(_ => payment(price_of(@safe_offer_at(mix.first_kg)), @kg) * @trucks),
   }
 }

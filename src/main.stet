@@ -78,7 +78,7 @@ fn choose_blend(
   second: Str,
   kg: LoadKg,
   margins: Margins? = none,
-  trucks: Trucks? = none,
+  trucks: Trucks = 1,
 ) -> Blend {
   (first_bin, second_bin) = (find_bin(bins, first), find_bin(bins, second))
 
@@ -104,9 +104,11 @@ fn run(command: Command) -> Text {
     :loads(table, loads, given) =>
       report.for_loads(read_table(table), read_lots(loads), given.margins())
     :blend(table, bins, first, second, options, given) => {
-      (kg, margins, trucks) = (options.kg, given.margins(), options.trucks)
+      (kg, margins, trucks) = (options.kg, given.margins(), options.trucks else 1)
       blend = choose_blend(read_table(table), read_lots(bins), first, second, kg, margins, trucks)
-      report.for_blend(blend)
+
+      // Giving --trucks, even as 1, asks for the totals.
+      report.for_blend(blend, shows_totals: options.trucks is not none)
     }
   }
 }

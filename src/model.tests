@@ -268,7 +268,7 @@ pub fn model_mixes_for(first: Lot, second: Lot, kg: Int, trucks: Int) -> List<In
 }
 
 pub fn model_mixes(blend: Blend) -> List<Int> {
-  model_mixes_for(blend.first, blend.second, blend.kg, blend.trucks else 1)
+  model_mixes_for(blend.first, blend.second, blend.kg, blend.trucks)
 }
 
 pub fn parts_of(blend: Blend, first_kg: Int) -> [Part; 2] {

@@ -42,9 +42,9 @@ pub fn for_loads(table: Table, lots: [Lot], margins: Margins? = none) -> Text {
   format_table(columns + promise_columns, rows) + summary
 }
 
-pub fn for_blend(blend: Blend) -> Text {
+pub fn for_blend(blend: Blend, shows_totals: Bool = false) -> Text {
   suggestion = blend.suggest()
-  totals = totals_text(blend, suggestion)
+  totals: Text = if shows_totals { totals_text(blend, suggestion) } else { "" }
   bins = format_table(lot_columns("Bin"), [
     lot_cells(blend.table, blend.first),
     lot_cells(blend.table, blend.second),
@@ -79,7 +79,7 @@ fn ranges_text(blend: Blend) -> Text {
 
 fn supply_text(blend: Blend) -> Text {
   if not blend.leaves_out_mixes() { return "" }
-  "Only mixes that the bins can supply for {trucks_text(blend.truck_count())} are shown.\n"
+  "Only mixes that the bins can supply for {trucks_text(blend.trucks)} are shown.\n"
 }
 
 fn trucks_text(trucks: Trucks) -> Text { trucks.with_noun("truck", "trucks").with_commas() }
@@ -178,10 +178,10 @@ fn caution_text(table: Table, caution: Caution) -> Text {
 fn totals_text(blend: Blend, suggestion: Mix?) -> Text {
   proved require suggestion == blend.suggest()
 
-  (some(mix), some(trucks)) = (suggestion, blend.trucks) else return ""
+  mix = suggestion else return ""
   totals = blend.totals(mix)
   weights = weights_text(blend, totals.first_kg, totals.second_kg)
-  var text = "For {trucks_text(trucks)}: {weights}.\n"
+  var text = "For {trucks_text(blend.trucks)}: {weights}.\n"
   text.add("In all that earns {money(totals.paid)}, ")
   text.add("against {money(totals.paid_apart)} unblended.\n")
   if totals.safe_paid is some(paid) {

@@ -201,10 +201,9 @@ fn expected_trucks(trucks: Int) -> Text {
 }
 
 fn expected_supply_note(blend: Blend) -> Text {
-  trucks = blend.trucks else return ""
   for_one = model.model_mixes_for(blend.first, blend.second, blend.kg, 1)
   if model.model_mixes(blend) == for_one { return "" }
-  "Only mixes that the bins can supply for {expected_trucks(trucks)} are shown.\n"
+  "Only mixes that the bins can supply for {expected_trucks(blend.trucks)} are shown.\n"
 }
 
 // The risk depends only on what's in the load, and not on what's left in the bins.
@@ -313,7 +312,7 @@ test "the report for several trucks agrees with the model" (
   east = Lot { ..share.first, kg: share.first.kg * trucks + spare[0] % trucks }
   west = Lot { ..share.second, kg: share.second.kg * trucks + spare[1] % trucks }
   blend = Blend(share.table, east, west, share.kg, given, trucks)
-  expect for_blend(blend)
+  expect for_blend(blend, shows_totals: true)
     == expected_for_blend(blend, given) + expected_totals(blend, trucks, given)
 }
 
@@ -334,7 +333,7 @@ test "every small order is refused if no mix fills it, and otherwise has the mod
       }
 
       expect can_fill
-      expect for_blend(blend)
+      expect for_blend(blend, shows_totals: true)
         == expected_for_blend(blend, none) + expected_totals(blend, trucks, none)
     }
   }
