@@ -74,6 +74,8 @@ pub fn Blend.new(
   blend
 }
 
+pub fn Blend.has_margins(self) -> Bool { @safe_table is not none }
+
 pub fn Blend.without_margins(self) -> Blend { Blend { ..self, safe_table: none } }
 
 // The least and the most that the first bin can give to each truck.
@@ -104,7 +106,10 @@ pub spec fn Blend.true_safe_offer(self, first_kg: Int) -> Offer? {
   require 0 <= first_kg <= @kg
 
   mix = Mix { first_kg, second_kg: @kg - first_kg }
-  (try @safe_table).offer_for_blend(@first.readings, @second.readings, mix)
+  match @safe_table {
+    some(safe) => safe.offer_for_blend(@first.readings, @second.readings, mix)
+    none => @table.best_offer(@true_readings(first_kg))
+  }
 }
 
 pub spec fn is_upgrade(blended: Offer?, alone: Offer?) -> Bool {
@@ -115,14 +120,14 @@ pub spec fn is_upgrade(blended: Offer?, alone: Offer?) -> Bool {
   }
 }
 
-// In cents. It's none if the mix is a better grade for neither bin. With margins it's the safe
-// gain, and it's none as well if the safe grade is a better one for neither.
+// In cents, at the safe price. It's none unless the mix's grade and its safe grade are each a
+// better one for a bin.
 spec fn Blend.true_gain(self, first_kg: Int) -> Int? {
   require 0 <= first_kg <= @kg
 
   offer = @table.best_offer(@true_readings(first_kg))
   if not (is_upgrade(offer, @first_offer) or is_upgrade(offer, @second_offer)) { return none }
-  sure = if @safe_table is none { offer } else { @true_safe_offer(first_kg) }
+  sure = @true_safe_offer(first_kg)
   if not (is_upgrade(sure, @first_offer) or is_upgrade(sure, @second_offer)) { return none }
   payment(price_of(sure), @kg).units
     - payment(price_of(@first_offer), first_kg).units
@@ -166,12 +171,13 @@ pub fn Blend.offer_at(self, first_kg: Int) -> Offer? {
   @table.best_offer(@readings_at(first_kg))
 }
 
-// Returns none if there are no margins, as well as if no grade is safe.
+// Returns none if no grade is safe. With no margins, the mix is sure of its ordinary offer.
 pub fn Blend.safe_offer_at(self, first_kg: Int) -> Offer? {
   require 0 <= first_kg <= @kg
   claim result == @true_safe_offer(first_kg)
 
-  (try @safe_table).offer_for_blend(@first.readings, @second.readings, @mix(first_kg))
+  safe = @safe_table else return @offer_at(first_kg)
+  safe.offer_for_blend(@first.readings, @second.readings, @mix(first_kg))
 }
 
 // Grades have no order, so a better one is another grade at a higher price.
@@ -197,7 +203,7 @@ pub inline fn Blend.gain_at(self, first_kg: Int) -> Money {
   claim result.units == (@true_gain(first_kg) else 0)
 
   var offer = @offer_at(first_kg)
-  if @safe_table is not none and @upgrades_a_bin(offer) { offer = @safe_offer_at(first_kg) }
+  if @has_margins() and @upgrades_a_bin(offer) { offer = @safe_offer_at(first_kg) }
   if not @upgrades_a_bin(offer) { return 0 }
   payment(price_of(offer), @kg) - @payment_apart(@mix(first_kg))
 }

@@ -57,6 +57,13 @@ test "with margins, the suggestion uses enough of the better wheat to be safe" {
   expect blend.without_margins().suggest() == Mix { first_kg: 475, second_kg: 525 }
 }
 
+test "a mix has no safe offer only if no grade is safe" {
+  damp = wheat(10, moisture: 13.9)
+  blend = Blend(sample_table(), bin(1000, damp), bin(1000, damp), 1000, within(0, moisture: 0.2))
+  expect blend.safe_offer_at(500) is none
+  expect blend.without_margins().safe_offer_at(500) == Offer { grade: feed, price: 230 }
+}
+
 // Both bins are Mill, and each is docked for one fault. Half and half, they're docked for neither.
 fn docked_bins(other: Grade) -> Blend {
   deductions = [

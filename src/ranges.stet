@@ -153,7 +153,9 @@ fn single_mix(blend: Blend, first_kg: Kg, promise: Offer?) -> MixRange {
 
   readings = blend.readings_at(first_kg)
   offer = blend.table.best_offer(readings)
-  safe_offer = blend.safe_offer_at(first_kg)
+
+  // With no margins that's the safe offer too, so the mix isn't graded again.
+  safe_offer = if blend.has_margins() { blend.safe_offer_at(first_kg) } else { offer }
   (price, safe_price) = (price_of(offer), price_of(safe_offer))
 
   // Finding the reason grades the mix again, so it's done only where there's one to find.

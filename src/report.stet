@@ -63,7 +63,7 @@ fn ranges_text(blend: Blend) -> Text {
     ("Upgrades", :left),
   ]
 
-  if blend.safe_table is not none { columns += safe_columns }
+  if blend.has_margins() { columns += safe_columns }
 
   var letdowns: Kg = 0
   for range in mix_ranges {
@@ -102,7 +102,7 @@ fn range_cells(blend: Blend, range: MixRange) -> List<Text> {
     upgraded.join(", "),
   ]
 
-  if blend.safe_table is not none {
+  if blend.has_margins() {
     cells.push(grade_name(blend.table, outcome.safe_grade))
     cells.push(span(money(range.lowest_safe_price), money(range.highest_safe_price)))
   }
@@ -117,7 +117,7 @@ fn span(from: Str, to: Str) -> Text {
 fn suggestion_text(blend: Blend, suggestion: Mix?) -> Text {
   proved require suggestion == blend.suggest()
 
-  if blend.safe_table is not none {
+  if blend.has_margins() {
     return safe_suggestion_text(blend, suggestion) + caution_cost_text(blend)
   }
 
