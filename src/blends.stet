@@ -306,40 +306,50 @@ pub fn Blend.caution(self, first_kg: Int, neighbor_kg: Int) -> Caution? {
   if paid < paid_apart { :loss(paid, paid_apart) } else { none }
 }
 
-// What several trucks of one mix take and earn. `safe_paid` is none if there are no margins.
-pub data Totals { first_kg: Kg, second_kg: Kg, paid: Money, paid_apart: Money, safe_paid: Money? }
+// What one truck of a mix takes and earns, or several together.
+pub data Figures { first_kg: Kg, second_kg: Kg, paid: Money, paid_apart: Money, safe_paid: Money }
+
+pub fn Blend.one_truck(self, mix: Mix) -> Figures {
+  require mix.kg() == @kg
+  claim result.first_kg == mix.first_kg and result.second_kg == mix.second_kg
+  claim result.paid == payment(price_of(@table.best_offer(@true_readings(mix.first_kg))), @kg)
+  claim result.safe_paid == payment(price_of(@true_safe_offer(mix.first_kg)), @kg)
+  claim result.paid_apart
+    == payment(price_of(@first_offer), mix.first_kg)
+      + payment(price_of(@second_offer), mix.second_kg)
+
+  Figures {
+    first_kg: mix.first_kg,
+    second_kg: mix.second_kg,
+    paid: payment(price_of(@offer_at(mix.first_kg)), @kg),
+    paid_apart: @payment_apart(mix),
+    safe_paid: payment(price_of(@safe_offer_at(mix.first_kg)), @kg),
+  }
+}
 
 // The buyer pays for each truck by itself, so a payment is rounded before it's multiplied.
-pub fn Blend.totals(self, mix: Mix) -> Totals {
+pub fn Blend.totals(self, mix: Mix) -> Figures {
   require mix.kg() == @kg and @can_take(mix.first_kg)
 
   // All the trucks together take no more than either bin holds.
   claim result.first_kg <= @first.kg and result.second_kg <= @second.kg
 
   // Each total is exactly one truck's figure times the number of trucks.
-  claim result.first_kg == mix.first_kg * @trucks
-  claim result.second_kg == mix.second_kg * @trucks
-  claim result.paid.units
-    == payment(price_of(@table.best_offer(@true_readings(mix.first_kg))), @kg).units * @trucks
-
   claim {
-    first_alone = payment(price_of(@first_offer), mix.first_kg)
-    second_alone = payment(price_of(@second_offer), mix.second_kg)
-    result.paid_apart.units == (first_alone.units + second_alone.units) * @trucks
+    truck = @one_truck(mix)
+    result.first_kg == truck.first_kg * @trucks
+      and result.second_kg == truck.second_kg * @trucks
+      and result.paid.units == truck.paid.units * @trucks
+      and result.paid_apart.units == truck.paid_apart.units * @trucks
+      and result.safe_paid.units == truck.safe_paid.units * @trucks
   }
 
-  claim if @safe_table is none {
-    result.safe_paid is none
-  } else {
-    safe = payment(price_of(@true_safe_offer(mix.first_kg)), @kg)
-    result.safe_paid is some(total) and total.units == safe.units * @trucks
-  }
-
-  Totals {
-    first_kg: mix.first_kg * @trucks,
-    second_kg: mix.second_kg * @trucks,
-    paid: payment(price_of(@offer_at(mix.first_kg)), @kg) * @trucks,
-    paid_apart: @payment_apart(mix) * @trucks,
-    safe_paid: @safe_table.map(_ => payment(price_of(@safe_offer_at(mix.first_kg)), @kg) * @trucks),
+  truck = @one_truck(mix)
+  Figures {
+    first_kg: truck.first_kg * @trucks,
+    second_kg: truck.second_kg * @trucks,
+    paid: truck.paid * @trucks,
+    paid_apart: truck.paid_apart * @trucks,
+    safe_paid: truck.safe_paid * @trucks,
   }
 }

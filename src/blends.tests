@@ -102,12 +102,12 @@ test "totals multiply payments that have already been rounded" {
   blend = Blend(sample_table(), first, second, 1001, trucks: 1000)
 
   // One truck earns 340.5 * 1.001 = 340.8405, against 173.346 and 145.00 for its parts.
-  expect blend.totals(Mix { first_kg: 501, second_kg: 500 }) == Totals {
+  expect blend.totals(Mix { first_kg: 501, second_kg: 500 }) == Figures {
     first_kg: 501_000,
     second_kg: 500_000,
     paid: 340_840,
     paid_apart: 318_350,
-    safe_paid: none,
+    safe_paid: 340_840,
   }
 }
 

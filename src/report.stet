@@ -1,6 +1,6 @@
 // Words the results for the farmer.
 import unicode { Align }
-import ./blends { Blend, Caution, Trucks }
+import ./blends { Blend, Caution, Figures, Trucks }
 import ./comparison { Letdown }
 import ./grades { Grade, Limit, Money, Offer, Table, payment, price_of, rejected_label }
 import ./lots { Lot }
@@ -134,7 +134,7 @@ fn safe_suggestion_text(blend: Blend, suggestion: Mix?) -> Text {
     else return "No mix safely reaches a better grade and earns more than its wheat would unblended.\n"
 
   offer = blend.safe_offer_at(mix.first_kg)
-  (grade, paid) = (grade_name(blend.table, offer?.grade), money(payment(price_of(offer), blend.kg)))
+  (grade, paid) = (grade_name(blend.table, offer?.grade), money(blend.one_truck(mix).safe_paid))
   mix_text(blend, mix) + "Within the margins it's safe as {grade}, and earns at least {paid}.\n"
 }
 
@@ -153,10 +153,10 @@ fn mix_text(blend: Blend, mix: Mix) -> Text {
     "{reading_text(blend.table.rounding, readings, measure)} {measure.name}"
   })
 
-  paid = money(payment(price_of(offer), blend.kg))
-  var text = "Suggested blend: {weights_text(blend, mix.first_kg, mix.second_kg)}.\n"
+  truck = blend.one_truck(mix)
+  var text = "Suggested blend: {weights_text(blend, truck)}.\n"
   text.add("It's {grade_name(blend.table, offer?.grade)}, with {reading_texts.join(", ")}.\n")
-  text.add("It earns {paid}, against {money(blend.payment_apart(mix))} unblended.\n")
+  text.add("It earns {money(truck.paid)}, against {money(truck.paid_apart)} unblended.\n")
 
   // The best mix is often the last one before a limit or a step in price, which is a risk.
   for (change, word) in [(-1, "less"), (1, "more")] {
@@ -180,20 +180,20 @@ fn totals_text(blend: Blend, suggestion: Mix?) -> Text {
 
   mix = suggestion else return ""
   totals = blend.totals(mix)
-  weights = weights_text(blend, totals.first_kg, totals.second_kg)
+  weights = weights_text(blend, totals)
   var text = "For {trucks_text(blend.trucks)}: {weights}.\n"
   text.add("In all that earns {money(totals.paid)}, ")
   text.add("against {money(totals.paid_apart)} unblended.\n")
-  if totals.safe_paid is some(paid) {
-    text.add("Within the margins that earns at least {money(paid)}.\n")
+  if blend.has_margins() {
+    text.add("Within the margins that earns at least {money(totals.safe_paid)}.\n")
   }
 
   text
 }
 
-fn weights_text(blend: Blend, first_kg: Kg, second_kg: Kg) -> Text {
-  first = "{first_kg.with_commas()} kg of {blend.first.name}"
-  second = "{second_kg.with_commas()} kg of {blend.second.name}"
+fn weights_text(blend: Blend, figures: Figures) -> Text {
+  first = "{figures.first_kg.with_commas()} kg of {blend.first.name}"
+  second = "{figures.second_kg.with_commas()} kg of {blend.second.name}"
   "{first} and {second}"
 }
 
