@@ -5,7 +5,7 @@ import ./comparison { Letdown }
 import ./grades { Grade, Limit, Money, Offer, Table, payment, price_of, rejected_label }
 import ./lots { Lot }
 import ./ranges { MixRange }
-import ./readings { FourPlaces, Kg, Margins, Measure, Mix, Percent, Rounded, Roundings }
+import ./readings { FourPlaces, Kg, Margins, Measure, Percent, Rounded, Roundings }
 import ./safety { SafeTable }
 
 pub fn for_loads(table: Table, lots: [Lot], margins: Margins? = none) -> Text {
@@ -43,14 +43,12 @@ pub fn for_loads(table: Table, lots: [Lot], margins: Margins? = none) -> Text {
 }
 
 pub fn for_blend(blend: Blend, shows_totals: Bool = false) -> Text {
-  suggestion = blend.suggest()
-  totals: Text = if shows_totals { totals_text(blend, suggestion) } else { "" }
   bins = format_table(lot_columns("Bin"), [
     lot_cells(blend.table, blend.first),
     lot_cells(blend.table, blend.second),
   ])
 
-  "{bins}\n{ranges_text(blend)}\n{suggestion_text(blend, suggestion)}{totals}"
+  "{bins}\n{ranges_text(blend)}\n{suggestion_text(blend, shows_totals)}"
 }
 
 fn ranges_text(blend: Blend) -> Text {
@@ -114,49 +112,20 @@ fn span(from: Str, to: Str) -> Text {
   if from == to { from } else { "{from} to {to}" }
 }
 
-fn suggestion_text(blend: Blend, suggestion: Mix?) -> Text {
-  proved require suggestion == blend.suggest()
-
-  if blend.has_margins() {
-    return safe_suggestion_text(blend, suggestion) + caution_cost_text(blend)
+// The end of a blend's report, with its lines in the order in which they're printed.
+fn suggestion_text(blend: Blend, shows_totals: Bool) -> Text {
+  mix = blend.suggest() else {
+    aim = "reaches a better grade and earns more than its wheat would unblended"
+    if not blend.has_margins() { return "No mix both {aim}.\n" }
+    return "No mix safely {aim}.\n" + gain_without_margins_text(blend)
   }
 
-  mix = suggestion
-    else return "No mix both reaches a better grade and earns more than its wheat would unblended.\n"
-
-  mix_text(blend, mix)
-}
-
-fn safe_suggestion_text(blend: Blend, suggestion: Mix?) -> Text {
-  proved require suggestion == blend.suggest()
-
-  mix = suggestion
-    else return "No mix safely reaches a better grade and earns more than its wheat would unblended.\n"
-
-  offer = blend.safe_offer_at(mix.first_kg)
-  (grade, paid) = (grade_name(blend.table, offer?.grade), money(blend.one_truck(mix).safe_paid))
-  mix_text(blend, mix) + "Within the margins it's safe as {grade}, and earns at least {paid}.\n"
-}
-
-fn caution_cost_text(blend: Blend) -> Text {
-  plain = blend.without_margins()
-  mix = plain.suggest() else return ""
-  "With no margins, the best mix gains {money(plain.gain_at(mix.first_kg))}.\n"
-}
-
-fn mix_text(blend: Blend, mix: Mix) -> Text {
-  require 0 < mix.first_kg < blend.kg
-
-  readings = blend.readings_at(mix.first_kg)
-  offer = blend.offer_at(mix.first_kg)
-  reading_texts = Measure.all.map(measure => {
-    "{reading_text(blend.table.rounding, readings, measure)} {measure.name}"
-  })
-
   truck = blend.one_truck(mix)
+  grade = grade_name(blend.table, blend.offer_at(mix.first_kg)?.grade)
+  readings = readings_text(blend.table.rounding, blend.readings_at(mix.first_kg))
   var text = "Suggested blend: {weights_text(blend, truck)}.\n"
-  text.add("It's {grade_name(blend.table, offer?.grade)}, with {reading_texts.join(", ")}.\n")
-  text.add("It earns {money(truck.paid)}, against {money(truck.paid_apart)} unblended.\n")
+  text.add("It's {grade}, with {readings}.\n")
+  text.add("It earns {earnings_text(truck.paid, truck.paid_apart)}.\n")
 
   // The best mix is often the last one before a limit or a step in price, which is a risk.
   for (change, word) in [(-1, "less"), (1, "more")] {
@@ -165,30 +134,46 @@ fn mix_text(blend: Blend, mix: Mix) -> Text {
     text.add("{caution_text(blend.table, caution)}.\n")
   }
 
+  if blend.has_margins() {
+    safe_grade = grade_name(blend.table, blend.safe_offer_at(mix.first_kg)?.grade)
+    text.add("Within the margins it's safe as {safe_grade}, ")
+    text.add("and earns at least {money(truck.safe_paid)}.\n")
+    text.add(gain_without_margins_text(blend))
+  }
+
+  if shows_totals {
+    totals = blend.totals(mix)
+    text.add("For {trucks_text(blend.trucks)}: {weights_text(blend, totals)}.\n")
+    text.add("In all that earns {earnings_text(totals.paid, totals.paid_apart)}.\n")
+    if blend.has_margins() {
+      text.add("Within the margins that earns at least {money(totals.safe_paid)}.\n")
+    }
+  }
+
   text
+}
+
+// Shows what the margins cost the farmer. It's empty if no mix would gain even without them.
+fn gain_without_margins_text(blend: Blend) -> Text {
+  plain = blend.without_margins()
+  mix = plain.suggest() else return ""
+  "With no margins, the best mix gains {money(plain.gain_at(mix.first_kg))}.\n"
 }
 
 fn caution_text(table: Table, caution: Caution) -> Text {
   match caution {
     :other_grade(grade) => "it's {grade_name(table, grade)}"
-    :loss(paid, paid_apart) => "it earns {money(paid)}, against {money(paid_apart)} unblended"
+    :loss(paid, paid_apart) => "it earns {earnings_text(paid, paid_apart)}"
   }
 }
 
-fn totals_text(blend: Blend, suggestion: Mix?) -> Text {
-  proved require suggestion == blend.suggest()
+fn earnings_text(paid: Money, paid_apart: Money) -> Text {
+  "{money(paid)}, against {money(paid_apart)} unblended"
+}
 
-  mix = suggestion else return ""
-  totals = blend.totals(mix)
-  weights = weights_text(blend, totals)
-  var text = "For {trucks_text(blend.trucks)}: {weights}.\n"
-  text.add("In all that earns {money(totals.paid)}, ")
-  text.add("against {money(totals.paid_apart)} unblended.\n")
-  if blend.has_margins() {
-    text.add("Within the margins that earns at least {money(totals.safe_paid)}.\n")
-  }
-
-  text
+fn readings_text(roundings: Roundings, readings: Rounded) -> Text {
+  texts = Measure.all.map(measure => "{reading_text(roundings, readings, measure)} {measure.name}")
+  texts.join(", ")
 }
 
 fn weights_text(blend: Blend, figures: Figures) -> Text {
