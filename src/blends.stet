@@ -82,6 +82,8 @@ pub fn Blend.without_margins(self) -> Blend { Blend { ..self, safe_table: none }
 pub fn Blend.least(self) -> Kg { max(1, @kg - share_of(@second, @trucks)) }
 pub fn Blend.most(self) -> Kg { min(share_of(@first, @trucks), @kg - 1) }
 
+pub fn Blend.count_mixes(self) -> Int { @most() - @least() + 1 }
+
 // The claims use these six terms. They share no helper with the code below, and rest only on
 // functions that have claims of their own.
 spec fn can_supply(first: Lot, second: Lot, first_kg: Int, second_kg: Int, trucks: Int) -> Bool {

@@ -7,6 +7,7 @@ must only panic explicitly
 import cli
 import io
 import system
+import ./appraisals { Appraisal }
 import ./blends { Blend, LoadKg, Trucks }
 import ./grades { Table }
 import ./lots { Lot }
@@ -102,7 +103,7 @@ fn choose_blend(
 fn run(command: Command) -> Text {
   match command {
     :loads(table, loads, given) =>
-      report.for_loads(read_table(table), read_lots(loads), given.margins())
+      report.for_loads(Appraisal(read_table(table), read_lots(loads), given.margins()))
     :blend(table, bins, first, second, options, given) => {
       (kg, margins, trucks) = (options.kg, given.margins(), options.trucks else 1)
       blend = choose_blend(read_table(table), read_lots(bins), first, second, kg, margins, trucks)

@@ -37,6 +37,17 @@ pub fn compare(blend: Blend) -> List<MixRange> {
   split_runs(blend, comparison.promises_for_blend(blend))
 }
 
+// Counts the mixes on which the old estimator disappoints.
+pub fn count_letdowns(ranges: [MixRange]) -> Kg {
+  var letdowns: Kg = 0
+  for range in ranges {
+    if range.outcome.letdown is none { continue }
+    letdowns = Kg.of(letdowns + range.most - range.least + 1) else panic("ranges don't overlap")
+  }
+
+  letdowns
+}
+
 spec fn times_listed(ranges: [MixRange], first_kg: Int) -> Int {
   ranges.count(range => range.least <= first_kg <= range.most)
 }

@@ -1,54 +1,46 @@
 // Words the results for the farmer.
 import unicode { Align }
+import ./appraisals { Appraisal, AppraisedLoad }
 import ./blends { Blend, Caution, Figures, Trucks }
 import ./comparison { Letdown }
-import ./grades { Grade, Limit, Money, Offer, Table, payment, price_of, rejected_label }
+import ./grades { Grade, Limit, Money, Offer, Table, price_of, rejected_label }
 import ./lots { Lot }
 import ./ranges { MixRange }
-import ./readings { FourPlaces, Kg, Margins, Measure, Percent, Rounded, Roundings }
-import ./safety { SafeTable }
+import ./readings { FourPlaces, Measure, Percent, Rounded, Roundings }
 
-pub fn for_loads(table: Table, lots: [Lot], margins: Margins? = none) -> Text {
-  safe_table = margins.map(given => SafeTable(table, given))
-
-  // The total is in cents. Ten thousand of the dearest loads would overflow a Money.
-  var rows = List<List<Text>>(), letdowns = 0, total_at_risk: i128 = 0
-  for lot in lots {
-    readings = table.rounding.round_load(lot.readings)
-    offer = table.best_offer(readings)
-    promise = comparison.promise_for_load(table, lot.readings)
-    letdown = comparison.letdown(table, readings, promise)
-    if letdown is not none { letdowns += 1 }
-
-    paid = payment(price_of(offer), lot.kg)
-    var cells = lot_cells(table, lot) + [money(paid)]
-    if safe_table is some(safe) {
-      safe_offer = safe.offer_for_load(lot.readings)
-      at_risk = paid - payment(price_of(safe_offer), lot.kg)
-      total_at_risk += at_risk.units
-      cells += [grade_name(table, safe_offer?.grade), money(price_of(safe_offer)), money(at_risk)]
-    }
-
-    rows.push(cells + promise_cells(table, promise, letdown))
-  }
-
+pub fn for_loads(appraisal: Appraisal) -> Text {
   var columns = lot_columns("Load") + [("Payment", :right)]
-  var summary = tally(letdowns, lots.size.with_noun("load", "loads"))
-  if margins is not none {
+  var summary = tally(appraisal.count_letdowns(), appraisal.loads.size.with_noun("load", "loads"))
+  if appraisal.has_margins {
     columns += safe_columns + [("At risk", :right)]
-    summary.add("At risk within the margins: {large_money(total_at_risk)}.\n")
+    summary.add("At risk within the margins: {large_money(appraisal.cents_at_risk())}.\n")
   }
 
+  rows = appraisal.loads.map(load => load_cells(appraisal, load))
   format_table(columns + promise_columns, rows) + summary
 }
 
-pub fn for_blend(blend: Blend, shows_totals: Bool = false) -> Text {
-  bins = format_table(lot_columns("Bin"), [
-    lot_cells(blend.table, blend.first),
-    lot_cells(blend.table, blend.second),
-  ])
+fn load_cells(appraisal: Appraisal, load: AppraisedLoad) -> List<Text> {
+  table = appraisal.table
+  var cells = lot_cells(table, load.lot, load.readings, load.offer) + [money(load.paid)]
+  if appraisal.has_margins {
+    safe = load.safe_offer
+    cells += [grade_name(table, safe?.grade), money(price_of(safe)), money(load.at_risk)]
+  }
 
-  "{bins}\n{ranges_text(blend)}\n{suggestion_text(blend, shows_totals)}"
+  cells + promise_cells(table, load.promise, load.letdown)
+}
+
+pub fn for_blend(blend: Blend, shows_totals: Bool = false) -> Text {
+  "{bins_text(blend)}\n{ranges_text(blend)}\n{suggestion_text(blend, shows_totals)}"
+}
+
+fn bins_text(blend: Blend) -> Text {
+  (table, first, second) = (blend.table, blend.first, blend.second)
+  format_table(lot_columns("Bin"), [
+    lot_cells(table, first, table.rounding.round_load(first.readings), blend.first_offer),
+    lot_cells(table, second, table.rounding.round_load(second.readings), blend.second_offer),
+  ])
 }
 
 fn ranges_text(blend: Blend) -> Text {
@@ -63,15 +55,8 @@ fn ranges_text(blend: Blend) -> Text {
 
   if blend.has_margins() { columns += safe_columns }
 
-  var letdowns: Kg = 0
-  for range in mix_ranges {
-    if range.outcome.letdown is none { continue }
-    letdowns = Kg.of(letdowns + range.most - range.least + 1) else panic("ranges don't overlap")
-  }
-
-  mixes = blend.most() - blend.least() + 1
   format_table(columns + promise_columns, mix_ranges.map(range => range_cells(blend, range)))
-    + tally(letdowns, mixes.with_noun("mix", "mixes"))
+    + tally(ranges.count_letdowns(mix_ranges), blend.count_mixes().with_noun("mix", "mixes"))
     + supply_text(blend)
 }
 
@@ -196,9 +181,7 @@ fn lot_columns(title: Str) -> List<Column> {
   ]
 }
 
-fn lot_cells(table: Table, lot: Lot) -> List<Text> {
-  readings = table.rounding.round_load(lot.readings)
-  offer = table.best_offer(readings)
+fn lot_cells(table: Table, lot: Lot, readings: Rounded, offer: Offer?) -> List<Text> {
   var cells: List<Text> = [lot.name, lot.kg.with_commas()]
   for measure in Measure.all { cells.push(reading_text(table.rounding, readings, measure)) }
   cells + [grade_name(table, offer?.grade), money(price_of(offer))]

@@ -1,6 +1,7 @@
 // Compares what's printed with a report that's written from the slow model. Nothing here calls the
 // helpers of report.stet.
 import ./grades { Adjustment }
+import ./readings { Kg, Margins }
 import ./samples { table_of, wheat, within }
 import ./model { DrawnBin, DrawnBlend, DrawnMargin, DrawnTable, Part, Quote }
 
@@ -109,9 +110,9 @@ test "the report on loads agrees with the model" (
   table = drawn_table.build()
   loads =
     List.filled_by(drawn.size, at => Lot { ..drawn[at].0.build("load {at}"), kg: drawn[at].1 })
-  expect for_loads(table, loads) == expected_for_loads(table, loads, none)
+  expect for_loads(Appraisal(table, loads)) == expected_for_loads(table, loads, none)
   margins = model.margins_for(table.rounding, drawn_margins)
-  expect for_loads(table, loads, margins) == expected_for_loads(table, loads, margins)
+  expect for_loads(Appraisal(table, loads, margins)) == expected_for_loads(table, loads, margins)
 }
 
 test "the total at risk may be more cents than an Int holds" {
@@ -119,7 +120,7 @@ test "the total at risk may be more cents than an Int holds" {
   bonuses = List.filled(100, bonus)
   table = table_of([Grade { name: "Gold", price: 1_000_000, min_protein: 100, bonuses }])
   loads = List.filled(10_000, Lot { name: "a", kg: 100_000_000, readings: wheat(100) })
-  expect for_loads(table, loads, within(1)).lines().last()
+  expect for_loads(Appraisal(table, loads, within(1))).lines().last()
     == "At risk within the margins: 101,000,000,000,000,000.00."
 }
 
@@ -380,6 +381,7 @@ test "a suggestion that's between two limits has a caution for each" {
 
 test "a warning gives a limit with all of its places" {
   table = table_of([Grade { name: "Soft", price: 300, max_protein: 10.0999 }])
-  row = for_loads(table, [Lot { name: "a", kg: 1, readings: wheat(10.05) }]).lines()[1]
+  load = Lot { name: "a", kg: 1, readings: wheat(10.05) }
+  row = for_loads(Appraisal(table, [load])).lines()[1]
   expect row.ends_with("  protein over 10.0999%")
 }
