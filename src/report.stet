@@ -13,7 +13,7 @@ pub fn for_loads(appraisal: Appraisal) -> Text {
   var summary = tally(appraisal.count_letdowns(), appraisal.loads.size.with_noun("load", "loads"))
   if appraisal.has_margins {
     columns += safe_columns + [("At risk", :right)]
-    summary.add("At risk within the margins: {large_money(appraisal.cents_at_risk())}.\n")
+    summary.add("At risk within the margins: {money(appraisal.cents_at_risk())}.\n")
   }
 
   rows = appraisal.loads.map(load => load_cells(appraisal, load))
@@ -22,10 +22,14 @@ pub fn for_loads(appraisal: Appraisal) -> Text {
 
 fn load_cells(appraisal: Appraisal, load: AppraisedLoad) -> List<Text> {
   table = appraisal.table
-  var cells = lot_cells(table, load.lot, load.readings, load.offer) + [money(load.paid)]
+  var cells = lot_cells(table, load.lot, load.readings, load.offer) + [money(load.paid.units)]
   if appraisal.has_margins {
     safe = load.safe_offer
-    cells += [grade_name(table, safe?.grade), money(price_of(safe)), money(load.at_risk)]
+    cells += [
+      grade_name(table, safe?.grade),
+      money(price_of(safe).units),
+      money(load.at_risk.units),
+    ]
   }
 
   cells + promise_cells(table, load.promise, load.letdown)
@@ -81,13 +85,13 @@ fn range_cells(blend: Blend, range: MixRange) -> List<Text> {
     span(range.least.with_commas(), range.most.with_commas()),
     span((blend.kg - range.least).with_commas(), (blend.kg - range.most).with_commas()),
     grade_name(blend.table, outcome.grade),
-    span(money(range.lowest_price), money(range.highest_price)),
+    span(money(range.lowest_price.units), money(range.highest_price.units)),
     upgraded.join(", "),
   ]
 
   if blend.has_margins() {
     cells.push(grade_name(blend.table, outcome.safe_grade))
-    cells.push(span(money(range.lowest_safe_price), money(range.highest_safe_price)))
+    cells.push(span(money(range.lowest_safe_price.units), money(range.highest_safe_price.units)))
   }
 
   cells + promise_cells(blend.table, outcome.promise, outcome.letdown)
@@ -122,7 +126,7 @@ fn suggestion_text(blend: Blend, shows_totals: Bool) -> Text {
   if blend.has_margins() {
     safe_grade = grade_name(blend.table, blend.safe_offer_at(mix.first_kg)?.grade)
     text.add("Within the margins it's safe as {safe_grade}, ")
-    text.add("and earns at least {money(truck.safe_paid)}.\n")
+    text.add("and earns at least {money(truck.safe_paid.units)}.\n")
     text.add(gain_without_margins_text(blend))
   }
 
@@ -131,7 +135,7 @@ fn suggestion_text(blend: Blend, shows_totals: Bool) -> Text {
     text.add("For {trucks_text(blend.trucks)}: {weights_text(blend, totals)}.\n")
     text.add("In all that earns {earnings_text(totals.paid, totals.paid_apart)}.\n")
     if blend.has_margins() {
-      text.add("Within the margins that earns at least {money(totals.safe_paid)}.\n")
+      text.add("Within the margins that earns at least {money(totals.safe_paid.units)}.\n")
     }
   }
 
@@ -142,7 +146,7 @@ fn suggestion_text(blend: Blend, shows_totals: Bool) -> Text {
 fn gain_without_margins_text(blend: Blend) -> Text {
   plain = blend.without_margins()
   mix = plain.suggest() else return ""
-  "With no margins, the best mix gains {money(plain.gain_at(mix.first_kg))}.\n"
+  "With no margins, the best mix gains {money(plain.gain_at(mix.first_kg).units)}.\n"
 }
 
 fn caution_text(table: Table, caution: Caution) -> Text {
@@ -153,7 +157,7 @@ fn caution_text(table: Table, caution: Caution) -> Text {
 }
 
 fn earnings_text(paid: Money, paid_apart: Money) -> Text {
-  "{money(paid)}, against {money(paid_apart)} unblended"
+  "{money(paid.units)}, against {money(paid_apart.units)} unblended"
 }
 
 fn readings_text(roundings: Roundings, readings: Rounded) -> Text {
@@ -184,7 +188,7 @@ fn lot_columns(title: Str) -> List<Column> {
 fn lot_cells(table: Table, lot: Lot, readings: Rounded, offer: Offer?) -> List<Text> {
   var cells: List<Text> = [lot.name, lot.kg.with_commas()]
   for measure in Measure.all { cells.push(reading_text(table.rounding, readings, measure)) }
-  cells + [grade_name(table, offer?.grade), money(price_of(offer))]
+  cells + [grade_name(table, offer?.grade), money(price_of(offer).units)]
 }
 
 const safe_columns: List<Column> = [("Safe grade", :left), ("Safe price", :right)]
@@ -198,7 +202,7 @@ const promise_columns: List<Column> = [
 fn promise_cells(table: Table, promise: Offer?, letdown: Letdown?) -> List<Text> {
   [
     grade_name(table, promise?.grade),
-    money(price_of(promise)),
+    money(price_of(promise).units),
     letdown_text(table, promise, letdown),
   ]
 }
@@ -238,8 +242,7 @@ fn reading_text(roundings: Roundings, readings: Rounded, measure: Measure) -> Te
 
 fn percent(value: Percent) -> Text { value.text().without_trailing_zeros() + "%" }
 
-fn money(amount: Money) -> Text { amount.text().with_commas() }
-
-fn large_money(cents: i128) -> Text {
+// Takes cents, since the total at risk can be more than a Money holds. No amount is negative.
+fn money(cents: i128) -> Text {
   "{(cents / 100).text().with_commas()}.{Int(cents % 100).zero_pad(2)}"
 }
