@@ -2,6 +2,8 @@
 //
 // A mix is named by how many kilograms it takes from the first bin. Every one is tried, since with
 // ceilings and adjustments the price can rise and fall anywhere between the two ends.
+part proofs/blends
+
 import ./grades { Money, Offer, Table, payment, price_of }
 import ./lots { Lot }
 import ./readings { Kg, Margins, Mix, Rounded }
@@ -83,58 +85,6 @@ pub fn Blend.least(self) -> Kg { max(1, @kg - share_of(@second, @trucks)) }
 pub fn Blend.most(self) -> Kg { min(share_of(@first, @trucks), @kg - 1) }
 
 pub fn Blend.count_mixes(self) -> Int { @most() - @least() + 1 }
-
-// The claims use these six terms. They share no helper with the code below, and rest only on
-// functions that have claims of their own.
-spec fn can_supply(first: Lot, second: Lot, first_kg: Int, second_kg: Int, trucks: Int) -> Bool {
-  first_kg >= 1
-    and first_kg * trucks <= first.kg
-    and second_kg >= 1
-    and second_kg * trucks <= second.kg
-}
-
-pub spec fn Blend.is_possible(self, first_kg: Int) -> Bool {
-  can_supply(@first, @second, first_kg, @kg - first_kg, @trucks)
-}
-
-pub spec fn Blend.true_readings(self, first_kg: Int) -> Rounded {
-  require 0 <= first_kg <= @kg
-
-  mix = Mix { first_kg, second_kg: @kg - first_kg }
-  @table.rounding.round_blend(@first.readings, @second.readings, mix)
-}
-
-pub spec fn Blend.true_safe_offer(self, first_kg: Int) -> Offer? {
-  require 0 <= first_kg <= @kg
-
-  mix = Mix { first_kg, second_kg: @kg - first_kg }
-  match @safe_table {
-    some(safe) => safe.offer_for_blend(@first.readings, @second.readings, mix)
-    none => @table.best_offer(@true_readings(first_kg))
-  }
-}
-
-pub spec fn is_upgrade(blended: Offer?, alone: Offer?) -> Bool {
-  match (blended, alone) {
-    (none, _) => false
-    (some(after), none) => after.price > 0
-    (some(after), some(before)) => after.grade != before.grade and after.price > before.price
-  }
-}
-
-// In cents, at the safe price. It's none unless the mix's grade and its safe grade are each a
-// better one for a bin.
-spec fn Blend.true_gain(self, first_kg: Int) -> Int? {
-  require 0 <= first_kg <= @kg
-
-  offer = @table.best_offer(@true_readings(first_kg))
-  if not (is_upgrade(offer, @first_offer) or is_upgrade(offer, @second_offer)) { return none }
-  sure = @true_safe_offer(first_kg)
-  if not (is_upgrade(sure, @first_offer) or is_upgrade(sure, @second_offer)) { return none }
-  payment(price_of(sure), @kg).units
-    - payment(price_of(@first_offer), first_kg).units
-    - payment(price_of(@second_offer), @kg - first_kg).units
-}
 
 pub fn Blend.can_take(self, first_kg: Int) -> Bool {
   claim result == @is_possible(first_kg)
