@@ -1,6 +1,6 @@
 // Compares the program with a slow model of its rules, on generated tables and bins. The model
 // calls none of the program's functions.
-import ./blends { Blend }
+import ./blends { Blend, LoadKg, Trucks }
 import ./comparison { Letdown }
 import ./grades { Adjustment, Grade, Limit, Money, Side, Table }
 import ./lots { Lot }
@@ -81,12 +81,26 @@ pub fn DrawnBin.build(self, name: Str) -> Lot {
   Lot { name, kg: @kg, readings }
 }
 
+// What the farmer asks of a blend. The model reads this, and never the program's Blend.
+pub data Order {
+  table: Table,
+  first: Lot,
+  second: Lot,
+  kg: LoadKg,
+  margins: Margins? = none,
+  trucks: Trucks = 1,
+  shows_totals: Bool = false,
+}
+
+pub fn Order.to_blend(self) -> Blend { Blend(@table, @first, @second, @kg, @margins, @trucks) }
+
 pub data DrawnBlend { table: DrawnTable, bins: [DrawnBin; 2], left_over: BinKg }
 
-pub fn DrawnBlend.build(self, margins: Margins? = none) -> Blend {
+pub fn DrawnBlend.build(self, drawn_margins: [DrawnMargin; 3]? = none) -> Order {
   (first, second) = (@bins[0].build("east"), @bins[1].build("west"))
   kg = max(first.kg + second.kg + 1 - @left_over, 2)
-  Blend(@table.build(), first, second, kg, margins) catch _ { panic("they fill it") }
+  margins = drawn_margins.map(drawn => margins_for(@table.rounding, drawn))
+  Order { table: @table.build(), first, second, kg, margins }
 }
 
 // In hundredths of the table's last place, so that the model can try every finding.
@@ -260,26 +274,23 @@ fn beats(blended: Quote, alone: Quote) -> Bool {
   blended.grade != alone.grade and blended.cents > alone.cents
 }
 
-// Returns the kilograms from the first bin of every mix that can be made this many times over.
-pub fn model_mixes_for(first: Lot, second: Lot, kg: Int, trucks: Int) -> List<Int> {
+// Returns the kilograms from the first bin of every mix that can be made for all the trucks.
+pub fn model_mixes(order: Order) -> List<Int> {
+  (first, second, kg, trucks) = (order.first, order.second, order.kg, order.trucks)
   List
     .filled_by(kg, n => n)
     .filter(n => 0 < n and n * trucks <= first.kg and (kg - n) * trucks <= second.kg)
 }
 
-pub fn model_mixes(blend: Blend) -> List<Int> {
-  model_mixes_for(blend.first, blend.second, blend.kg, blend.trucks)
-}
-
-pub fn parts_of(blend: Blend, first_kg: Int) -> [Part; 2] {
-  [(blend.first.readings, first_kg), (blend.second.readings, blend.kg - first_kg)]
+pub fn parts_of(order: Order, first_kg: Int) -> [Part; 2] {
+  [(order.first.readings, first_kg), (order.second.readings, order.kg - first_kg)]
 }
 
 // Says whether a mix is a better grade for the first bin, and for the second.
-pub fn model_upgrades(blend: Blend, first_kg: Int) -> List<Bool> {
-  parts = parts_of(blend, first_kg)
-  blended = model_offer(blend.table, parts)
-  parts.map(part => beats(blended, model_offer(blend.table, [part])))
+pub fn model_upgrades(order: Order, first_kg: Int) -> List<Bool> {
+  parts = parts_of(order, first_kg)
+  blended = model_offer(order.table, parts)
+  parts.map(part => beats(blended, model_offer(order.table, [part])))
 }
 
 // Returns the payment for one load that holds these parts.
@@ -291,26 +302,21 @@ pub fn model_earnings_apart(table: Table, parts: [Part]) -> Int {
   parts.sum(part => model_earnings(table, [part]))
 }
 
-pub fn model_suggestion(blend: Blend) -> Int? {
-  var best: Int? = none, best_gain = 0
-  for first_kg in model_mixes(blend) {
-    if not model_upgrades(blend, first_kg).has(true) { continue }
-    parts = parts_of(blend, first_kg)
-    gain = model_earnings(blend.table, parts) - model_earnings_apart(blend.table, parts)
-    if gain > best_gain { (best, best_gain) = (first_kg, gain) }
-  }
-
-  best
+// Returns a mix's safe offer, or its ordinary one if the order has no margins.
+pub fn model_sure_offer(order: Order, first_kg: Int) -> Quote {
+  parts = parts_of(order, first_kg)
+  margins = order.margins else return model_offer(order.table, parts)
+  model_safe_offer(order.table, parts, margins)
 }
 
-pub fn model_safe_suggestion(blend: Blend, margins: Margins) -> Int? {
+pub fn model_suggestion(order: Order) -> Int? {
   var best: Int? = none, best_gain = 0
-  for first_kg in model_mixes(blend) {
-    if not model_upgrades(blend, first_kg).has(true) { continue }
-    parts = parts_of(blend, first_kg)
-    safe = model_safe_offer(blend.table, parts, margins)
-    if not parts.any(part => beats(safe, model_offer(blend.table, [part]))) { continue }
-    gain = model_payment(safe.cents, blend.kg) - model_earnings_apart(blend.table, parts)
+  for first_kg in model_mixes(order) {
+    if not model_upgrades(order, first_kg).has(true) { continue }
+    parts = parts_of(order, first_kg)
+    sure = model_sure_offer(order, first_kg)
+    if not parts.any(part => beats(sure, model_offer(order.table, [part]))) { continue }
+    gain = model_payment(sure.cents, order.kg) - model_earnings_apart(order.table, parts)
     if gain > best_gain { (best, best_gain) = (first_kg, gain) }
   }
 
@@ -318,22 +324,23 @@ pub fn model_safe_suggestion(blend: Blend, margins: Margins) -> Int? {
 }
 
 test "ranges and suggestions agree with the model" (drawn: DrawnBlend) {
-  blend = drawn.build()
+  order = drawn.build()
+  blend = order.to_blend()
   var seen = List<Int>()
   found = ranges.compare(blend)
   for at, range in found {
     if at > 0 { expect found[at - 1].outcome != range.outcome }
     var prices = List<Int>()
     for first_kg in range.least..=range.most {
-      parts = parts_of(blend, first_kg)
-      offer = model_offer(blend.table, parts)
-      promised = model_promise(blend.table, parts)
+      parts = parts_of(order, first_kg)
+      offer = model_offer(order.table, parts)
+      promised = model_promise(order.table, parts)
       expect range.outcome.grade == offer.grade
       expect range.outcome.promise?.grade == promised.grade
       expect (range.outcome.promise?.price.units else 0) == promised.cents
-      expect range.outcome.letdown == model_letdown(blend.table, parts)
+      expect range.outcome.letdown == model_letdown(order.table, parts)
       expect [range.outcome.upgrades_first, range.outcome.upgrades_second]
-        == model_upgrades(blend, first_kg)
+        == model_upgrades(order, first_kg)
       seen.push(first_kg)
       prices.push(offer.cents)
     }
@@ -341,6 +348,6 @@ test "ranges and suggestions agree with the model" (drawn: DrawnBlend) {
     expect (prices.min(), prices.max()) == (range.lowest_price.units, range.highest_price.units)
   }
 
-  expect seen == model_mixes(blend)
-  expect blend.suggest()?.first_kg == model_suggestion(blend)
+  expect seen == model_mixes(order)
+  expect blend.suggest()?.first_kg == model_suggestion(order)
 }

@@ -1,9 +1,10 @@
 // Compares what's printed with a report that's written from the slow model. Nothing here calls the
 // helpers of report.stet.
+import ./blends { Refusal }
 import ./grades { Adjustment }
 import ./readings { Kg, Margins }
 import ./samples { table_of, wheat, within }
-import ./model { DrawnBin, DrawnBlend, DrawnMargin, DrawnTable, Part, Quote }
+import ./model { DrawnBin, DrawnBlend, DrawnMargin, DrawnTable, Order, Part, Quote }
 
 fn cents_text(cents: Int) -> Text { "{(cents / 100).with_commas()}.{(cents % 100).zero_pad(2)}" }
 
@@ -126,62 +127,56 @@ test "the total at risk may be more cents than an Int holds" {
 
 // Returns a mix's grade, the bins that it upgrades, its old answer and any safe grade. A row is a
 // run of mixes that have all of these in common.
-fn expected_outcome(
-  blend: Blend,
-  first_kg: Int,
-  given: Margins?,
-) -> (Text, Text, List<Text>, Text?) {
-  parts = model.parts_of(blend, first_kg)
-  upgraded: Text = match model.model_upgrades(blend, first_kg) {
+fn expected_outcome(order: Order, first_kg: Int) -> (Text, Text, List<Text>, Text?) {
+  parts = model.parts_of(order, first_kg)
+  upgraded: Text = match model.model_upgrades(order, first_kg) {
     [true, true] => "east, west"
     [true, false] => "east"
     [false, true] => "west"
     else => ""
   }
 
-  grade = expected_name(blend.table, model.model_offer(blend.table, parts))
-  safe = given.map(margins => model.model_safe_offer(blend.table, parts, margins))
-  safe_grade = safe.map(quote => expected_name(blend.table, quote))
-  (grade, upgraded, expected_old_cells(blend.table, parts), safe_grade)
+  grade = expected_name(order.table, model.model_offer(order.table, parts))
+  safe = order.margins.map(_ => model.model_sure_offer(order, first_kg))
+  safe_grade = safe.map(quote => expected_name(order.table, quote))
+  (grade, upgraded, expected_old_cells(order.table, parts), safe_grade)
 }
 
 fn expected_span(from: Int, to: Int, show: fn(Int) -> Text) -> Text {
   if from == to { show(from) } else { "{show(from)} to {show(to)}" }
 }
 
-fn expected_row(blend: Blend, mixes: [Int], given: Margins?) -> List<Text> {
+fn expected_row(order: Order, mixes: [Int]) -> List<Text> {
   (least, most) = (mixes[0], mixes[mixes.size - 1])
-  (grade, upgraded, old_cells, safe_grade) = expected_outcome(blend, least, given)
+  (grade, upgraded, old_cells, safe_grade) = expected_outcome(order, least)
   prices = mixes
-    .map(first_kg => model.model_offer(blend.table, model.parts_of(blend, first_kg)).cents)
+    .map(first_kg => model.model_offer(order.table, model.parts_of(order, first_kg)).cents)
     .sorted()
   var cells: List<Text> = [
     expected_span(least, most, kg => kg.with_commas()),
-    expected_span(blend.kg - least, blend.kg - most, kg => kg.with_commas()),
+    expected_span(order.kg - least, order.kg - most, kg => kg.with_commas()),
     grade,
     expected_span(prices[0], prices[prices.size - 1], cents_text),
     upgraded,
   ]
 
-  if given is some(margins) and safe_grade is some(name) {
-    safe = mixes
-      .map(kg => model.model_safe_offer(blend.table, model.parts_of(blend, kg), margins).cents)
-      .sorted()
+  if safe_grade is some(name) {
+    safe = mixes.map(first_kg => model.model_sure_offer(order, first_kg).cents).sorted()
     cells += [name, expected_span(safe[0], safe[safe.size - 1], cents_text)]
   }
 
   cells + old_cells
 }
 
-fn expected_ranges(blend: Blend, given: Margins?) -> Text {
-  mixes = model.model_mixes(blend)
+fn expected_ranges(order: Order) -> Text {
+  mixes = model.model_mixes(order)
   rows = mixes
-    .chunks_by(first_kg => expected_outcome(blend, first_kg, given))
-    .map(run => expected_row(blend, run, given))
+    .chunks_by(first_kg => expected_outcome(order, first_kg))
+    .map(run => expected_row(order, run))
   letdowns = mixes.count(
-    first_kg => model.model_letdown(blend.table, model.parts_of(blend, first_kg)) is not none
+    first_kg => model.model_letdown(order.table, model.parts_of(order, first_kg)) is not none
   )
-  (safe_titles, safe_sides) = if given is none {
+  (safe_titles, safe_sides) = if order.margins is none {
     ("", "")
   } else {
     ("Safe grade,Safe price,", "lr")
@@ -190,7 +185,7 @@ fn expected_ranges(blend: Blend, given: Margins?) -> Text {
   titles = "kg of east,kg of west,Grade,Price,Upgrades,{safe_titles}Old grade,Old price,Disappoints"
   laid_out(titles, "rrlrl{safe_sides}lrl", rows)
     + expected_tally(letdowns, mixes.size, "mix", "mixes")
-    + expected_supply_note(blend)
+    + expected_supply_note(order)
 }
 
 fn expected_trucks(trucks: Int) -> Text {
@@ -201,103 +196,103 @@ fn expected_trucks(trucks: Int) -> Text {
   }
 }
 
-fn expected_supply_note(blend: Blend) -> Text {
-  for_one = model.model_mixes_for(blend.first, blend.second, blend.kg, 1)
-  if model.model_mixes(blend) == for_one { return "" }
-  "Only mixes that the bins can supply for {expected_trucks(blend.trucks)} are shown.\n"
+fn expected_supply_note(order: Order) -> Text {
+  for_one = model.model_mixes(Order { ..order, trucks: 1 })
+  if model.model_mixes(order) == for_one { return "" }
+  "Only mixes that the bins can supply for {expected_trucks(order.trucks)} are shown.\n"
 }
 
 // The risk depends only on what's in the load, and not on what's left in the bins.
-fn expected_caution(blend: Blend, grade: Str, neighbor_kg: Int, word: Str) -> Text {
-  parts = model.parts_of(blend, neighbor_kg)
+fn expected_caution(order: Order, grade: Str, neighbor_kg: Int, word: Str) -> Text {
+  parts = model.parts_of(order, neighbor_kg)
   start = "Careful: with 1 kg {word} of east in the load"
-  other = expected_name(blend.table, model.model_offer(blend.table, parts))
+  other = expected_name(order.table, model.model_offer(order.table, parts))
   if other != grade { return "{start}, it's {other}.\n" }
 
   // One of the parts may weigh nothing.
-  blended = model.model_earnings(blend.table, parts)
-  apart = model.model_earnings_apart(blend.table, parts.filter(part => part.1 > 0))
+  blended = model.model_earnings(order.table, parts)
+  apart = model.model_earnings_apart(order.table, parts.filter(part => part.1 > 0))
   if blended >= apart { return "" }
   "{start}, it earns {cents_text(blended)}, against {cents_text(apart)} unblended.\n"
 }
 
-fn expected_suggestion(blend: Blend) -> Text {
-  first_kg = model.model_suggestion(blend)
-    else return "No mix both reaches a better grade and earns more than its wheat would unblended.\n"
-
-  expected_mix(blend, first_kg)
-}
-
-fn expected_safe_suggestion(blend: Blend, margins: Margins) -> Text {
-  var text = "No mix safely reaches a better grade and earns more than its wheat would unblended.\n"
-  if model.model_safe_suggestion(blend, margins) is some(first_kg) {
-    safe = model.model_safe_offer(blend.table, model.parts_of(blend, first_kg), margins)
-    text = expected_mix(blend, first_kg)
-    text.add("Within the margins it's safe as {expected_name(blend.table, safe)}, ")
-    text.add("and earns at least {cents_text(model.model_payment(safe.cents, blend.kg))}.\n")
+fn expected_suggestion(order: Order) -> Text {
+  first_kg = model.model_suggestion(order) else {
+    word = if order.margins is none { "both" } else { "safely" }
+    return "No mix {word} reaches a better grade and earns more than its wheat would unblended.\n"
+      + expected_gain_without_margins(order)
   }
 
-  parts = model.parts_of(blend, model.model_suggestion(blend) else return text)
-  gain = model.model_earnings(blend.table, parts) - model.model_earnings_apart(blend.table, parts)
-  text + "With no margins, the best mix gains {cents_text(gain)}.\n"
+  expected_mix(order, first_kg)
+    + expected_safe_line(order, first_kg)
+    + expected_gain_without_margins(order)
+    + expected_totals(order, first_kg)
 }
 
-fn expected_mix(blend: Blend, first_kg: Int) -> Text {
-  parts = model.parts_of(blend, first_kg)
-  grade = expected_outcome(blend, first_kg, none).0
-  shown = expected_readings(blend.table, parts)
-  blended = cents_text(model.model_earnings(blend.table, parts))
-  apart = cents_text(model.model_earnings_apart(blend.table, parts))
+fn expected_mix(order: Order, first_kg: Int) -> Text {
+  parts = model.parts_of(order, first_kg)
+  grade = expected_outcome(order, first_kg).0
+  shown = expected_readings(order.table, parts)
+  blended = cents_text(model.model_earnings(order.table, parts))
+  apart = cents_text(model.model_earnings_apart(order.table, parts))
   "Suggested blend: {parts[0].1.with_commas()} kg of east and {parts[1].1.with_commas()} kg of west.\n"
     + "It's {grade}, with {shown[0]} protein, {shown[1]} moisture, {shown[2]} undersized.\n"
     + "It earns {blended}, against {apart} unblended.\n"
-    + expected_caution(blend, grade, first_kg - 1, "less")
-    + expected_caution(blend, grade, first_kg + 1, "more")
+    + expected_caution(order, grade, first_kg - 1, "less")
+    + expected_caution(order, grade, first_kg + 1, "more")
 }
 
-fn expected_for_blend(blend: Blend, given: Margins?) -> Text {
+fn expected_safe_line(order: Order, first_kg: Int) -> Text {
+  if order.margins is none { return "" }
+  safe = model.model_sure_offer(order, first_kg)
+  "Within the margins it's safe as {expected_name(order.table, safe)}, "
+    + "and earns at least {cents_text(model.model_payment(safe.cents, order.kg))}.\n"
+}
+
+fn expected_gain_without_margins(order: Order) -> Text {
+  if order.margins is none { return "" }
+  first_kg = model.model_suggestion(Order { ..order, margins: none }) else return ""
+  parts = model.parts_of(order, first_kg)
+  gain = model.model_earnings(order.table, parts) - model.model_earnings_apart(order.table, parts)
+  "With no margins, the best mix gains {cents_text(gain)}.\n"
+}
+
+fn expected_totals(order: Order, first_kg: Int) -> Text {
+  if not order.shows_totals { return "" }
+  (parts, trucks) = (model.parts_of(order, first_kg), order.trucks)
+  kg = parts.map(part => (part.1 * trucks).with_commas())
+  blended = cents_text(model.model_earnings(order.table, parts) * trucks)
+  apart = cents_text(model.model_earnings_apart(order.table, parts) * trucks)
+  text = "For {expected_trucks(trucks)}: {kg[0]} kg of east and {kg[1]} kg of west.\n"
+    + "In all that earns {blended}, against {apart} unblended.\n"
+  if order.margins is none { return text }
+  safe = model.model_sure_offer(order, first_kg)
+  at_least = cents_text(model.model_payment(safe.cents, order.kg) * trucks)
+  text + "Within the margins that earns at least {at_least}.\n"
+}
+
+fn expected_for_blend(order: Order) -> Text {
   bins = laid_out("Bin,kg,Protein,Moisture,Undersized,Grade,Price", "lrrrrlr", [
-    expected_lot_cells(blend.table, blend.first),
-    expected_lot_cells(blend.table, blend.second),
+    expected_lot_cells(order.table, order.first),
+    expected_lot_cells(order.table, order.second),
   ])
 
-  suggestion = match given {
-    some(margins) => expected_safe_suggestion(blend, margins)
-    none => expected_suggestion(blend)
-  }
-
-  "{bins}\n{expected_ranges(blend, given)}\n{suggestion}"
+  "{bins}\n{expected_ranges(order)}\n{expected_suggestion(order)}"
 }
 
+fn report_on(order: Order) -> Text { for_blend(order.to_blend(), order.shows_totals) }
+
 test "the report on a blend agrees with the model" (drawn: DrawnBlend) {
-  blend = drawn.build()
-  expect for_blend(blend) == expected_for_blend(blend, none)
+  order = drawn.build()
+  expect report_on(order) == expected_for_blend(order)
 }
 
 test "the report on a blend with margins agrees with the model" (
   drawn: DrawnBlend,
   drawn_margins: [DrawnMargin; 3],
 ) {
-  margins = model.margins_for(drawn.table.rounding, drawn_margins)
-  blend = drawn.build(margins)
-  expect for_blend(blend) == expected_for_blend(blend, margins)
-}
-
-fn expected_totals(blend: Blend, trucks: Int, given: Margins?) -> Text {
-  suggestion = match given {
-    some(margins) => model.model_safe_suggestion(blend, margins)
-    none => model.model_suggestion(blend)
-  }
-
-  parts = model.parts_of(blend, suggestion else return "")
-  kg = parts.map(part => (part.1 * trucks).with_commas())
-  blended = cents_text(model.model_earnings(blend.table, parts) * trucks)
-  apart = cents_text(model.model_earnings_apart(blend.table, parts) * trucks)
-  text = "For {expected_trucks(trucks)}: {kg[0]} kg of east and {kg[1]} kg of west.\n"
-    + "In all that earns {blended}, against {apart} unblended.\n"
-  safe = model.model_safe_offer(blend.table, parts, given else return text)
-  at_least = cents_text(model.model_payment(safe.cents, blend.kg) * trucks)
-  text + "Within the margins that earns at least {at_least}.\n"
+  order = drawn.build(drawn_margins)
+  expect report_on(order) == expected_for_blend(order)
 }
 
 test "the report for several trucks agrees with the model" (
@@ -306,15 +301,13 @@ test "the report for several trucks agrees with the model" (
   trucks: Trucks,
   spare: [Kg; 2],
 ) {
-  given = drawn_margins.map(margins => model.margins_for(drawn.table.rounding, margins))
-  share = drawn.build()
+  share = drawn.build(drawn_margins)
 
   // The drawn bins are each truck's share, and what's spare isn't enough to add to it.
-  east = Lot { ..share.first, kg: share.first.kg * trucks + spare[0] % trucks }
-  west = Lot { ..share.second, kg: share.second.kg * trucks + spare[1] % trucks }
-  blend = Blend(share.table, east, west, share.kg, given, trucks)
-  expect for_blend(blend, shows_totals: true)
-    == expected_for_blend(blend, given) + expected_totals(blend, trucks, given)
+  first = Lot { ..share.first, kg: share.first.kg * trucks + spare[0] % trucks }
+  second = Lot { ..share.second, kg: share.second.kg * trucks + spare[1] % trucks }
+  order = Order { ..share, first, second, trucks, shows_totals: true }
+  expect report_on(order) == expected_for_blend(order)
 }
 
 test "every small order is refused if no mix fills it, and otherwise has the model's report" {
@@ -327,15 +320,12 @@ test "every small order is refused if no mix fills it, and otherwise has the mod
   west = Lot { name: "west", kg: each(0..=10), readings: wheat(11) }
   for kg in 2..=6 {
     for trucks in 1..=3 {
-      can_fill = not model.model_mixes_for(east, west, kg, trucks).is_empty()
-      blend = Blend(table, east, west, kg, trucks: trucks) catch _ {
-        expect not can_fill
-        continue
+      order = Order { table, first: east, second: west, kg, trucks, shows_totals: true }
+      if model.model_mixes(order).is_empty() {
+        expect report_on(order) fails Refusal(_)
+      } else {
+        expect report_on(order) == expected_for_blend(order)
       }
-
-      expect can_fill
-      expect for_blend(blend, shows_totals: true)
-        == expected_for_blend(blend, none) + expected_totals(blend, trucks, none)
     }
   }
 }
@@ -354,9 +344,9 @@ test "every small blend on a stepped price has the model's cautions" {
   east = Lot { name: "east", kg: 20, readings: wheat(proteins[0]) }
   west = Lot { name: "west", kg: 20, readings: wheat(proteins[1]) }
   for kg in 2..=40 {
-    for given in [none, some(within(0.05))] {
-      blend = Blend(table, east, west, kg, given)
-      expect for_blend(blend) == expected_for_blend(blend, given)
+    for margins in [none, some(within(0.05))] {
+      order = Order { table, first: east, second: west, kg, margins }
+      expect report_on(order) == expected_for_blend(order)
     }
   }
 }
