@@ -3,7 +3,7 @@ import ./readings { Readings }
 import ./samples { bin, feed, hard, noodle, sample_table, standard, table_of, wheat, within }
 
 fn blend_of(first: Readings, second: Readings) -> Blend {
-  Blend(sample_table(), bin(1000, first), bin(1000, second), 1000) catch _ { panic("they fill it") }
+  Blend(sample_table(), bin(1000, first), bin(1000, second), 1000)
 }
 
 test "a blend is mixed from unrounded readings" {
@@ -73,9 +73,7 @@ fn docked_bins(other: Grade) -> Blend {
 
   table = table_of([Grade { name: "Mill", price: 300, deductions }, other])
   (damp, small) = (wheat(12, moisture: 14, undersized: 2), wheat(12, moisture: 10, undersized: 6))
-  Blend(table, bin(500, damp), bin(500, small), 1000, within(0, moisture: 0.5)) catch _ {
-    panic("they fill it")
-  }
+  Blend(table, bin(500, damp), bin(500, small), 1000, within(0, moisture: 0.5))
 }
 
 test "a mix isn't suggested if only its grade, or only its safe grade, is an upgrade" {

@@ -66,10 +66,7 @@ FixedRuns is OldEstimator {
 
 // The mixes of this blend take from 2 to 8 kg from the first bin.
 fn is_stopped_by(spans: List<(Kg, Kg)>) -> Bool {
-  blend = Blend(sample_table(), bin(8, wheat(14)), bin(8, wheat(13)), 10) catch _ {
-    panic("they fill it")
-  }
-
+  blend = Blend(sample_table(), bin(8, wheat(14)), bin(8, wheat(13)), 10)
   _ = tasks.isolated(() => {
     with OldEstimator = FixedRuns { spans } { compare(blend) }
   }) catch _ {
