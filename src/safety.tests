@@ -1,6 +1,6 @@
 import ./grades { Adjustment, Rate, price_of }
 import ./model { DrawnAdjustment, DrawnBin, DrawnMargin, DrawnTable, Quote }
-import ./readings { Mode, Places, Rounding }
+import ./readings { Margin, Mode, Places, Rounding }
 import ./samples { hard, sample_table, standard, table_of, wheat, within }
 
 fn safe_offer(table: Table, load: Readings, margins: Margins) -> Offer? {
@@ -68,6 +68,12 @@ test "safe offers agree with the model" (
     == model.model_safe_offer(table, [(first, mix.first_kg), (second, mix.second_kg)], margins)
 }
 
+// Drawn corners are on the tenths. This moves them by up to two tenths, to any place between.
+type Shift = Percent where it <= 0.2
+
+// A point on each side is as wide as the drawn readings, and the model can still try each finding.
+type WideMargin = Margin where it <= 1
+
 // The drawn tables above seldom have a lowest price between the ends. This moves every adjustment
 // to one reading, with its corners off the tenths, and lets the margin reach across many of them.
 test "a price that rises and falls has the model's safe price" (
@@ -76,9 +82,9 @@ test "a price that rises and falls has the model's safe price" (
   mode: Mode,
   bonuses: [DrawnAdjustment; 4],
   deductions: [DrawnAdjustment; 4],
-  shift: model.RateCents,
+  shift: Shift,
   load: DrawnBin,
-  reach: model.Reading,
+  margin: WideMargin,
 ) {
   rounding = Rounding { places, mode }
   grade = Grade {
@@ -93,13 +99,13 @@ test "a price that rises and falls has the model's safe price" (
     grades: [grade],
   }
 
-  sizes = Measure.all.map(other => FourPlaces.units(if other == measure { reach / 2 } else { 0 }))
+  sizes: List<Margin> = Measure.all.map(other => if other == measure { margin } else { 0 })
   (wheat_in_load, margins) = (load.build("a").readings, within(sizes[0], sizes[1], sizes[2]))
   expect quote(safe_offer(table, wheat_in_load, margins))
     == model.model_safe_offer(table, [(wheat_in_load, 1)], margins)
 }
 
-fn DrawnAdjustment.shifted(self, reading: Measure, ppm: Int) -> Adjustment {
-  (built, shift) = (@build(), FourPlaces.units(ppm))
+fn DrawnAdjustment.shifted(self, reading: Measure, shift: Shift) -> Adjustment {
+  built = @build()
   Adjustment { ..built, reading, from: built.from + shift, to: built.to.map(to => to + shift) }
 }
