@@ -1,12 +1,24 @@
 # Wheat Grades at the Margin
 
-Grades and prices wheat from a buyer's table, and checks which blends of two bins really reach a
-better grade. Beside each answer is that of the farm's older C estimator (in legacy/), which rounds
-readings twice, takes grades for a ladder, and knows no ceilings, bonuses or deductions. The last
-column says why, wherever the buyer pays less than the old estimator promised.
+This command is for a farmer who sells wheat by grade. A buyer grades each load on its protein, its
+moisture and its share of undersized grain, and narrowly missing a limit lowers the price of the
+whole load. Give the program your buyer's table and your own readings. It tells you what each load
+should earn, and whether blending two bins would reach a better grade and earn more.
 
-Build it with `stet build`, which needs a C compiler. That writes tmp/main, and tmp/main.foreign,
-which has to stay beside it. Prices are per tonne.
+It replaces the farm's older estimator, which could promise more than the buyer pays. The reports
+show that estimator's answer too, so that you can see where it would have disappointed you.
+
+The arithmetic of grades, prices and blends is proved. Reading your files, the old estimator and the
+printed reports are tested. [What's proved](#whats-proved) and the sections after it give the
+details.
+
+## Building it
+Run `stet build` in this folder. It needs a C compiler, and writes the program to tmp/main. The
+folder tmp/main.foreign has to stay beside it. The examples below run from this folder too.
+
+## Grading loads
+`loads` takes the buyer's table and a list of your loads, and grades each one.
+[The files](#the-files) says how to write your own. Prices are per tonne.
 
 ```
 $ tmp/main loads examples/buyer.json examples/farm.csv
@@ -21,10 +33,14 @@ gully   9,000    11.0%     14.6%        6.5%  (rejected)    0.00      0.00  (rej
 The old estimate disappoints on 3 of 6 loads.
 ```
 
-`blend` tries every whole-kilogram way of filling one load from two bins. "Upgrades" names the bins
-for which a mix is a better grade. It suggests the upgrade that gains most over selling the same
-kilograms unblended. That's often right at a limit, so give margins (below) if the buyer's tester
-may not agree with yours.
+Each load gets the best-paying grade whose limits it meets in full. "Old grade" and "Old price" come
+from the older estimator, which is the C code in legacy/. It rounds readings twice, assumes that the
+grades form a simple ladder, and knows nothing of protein ceilings, bonuses or deductions. Wherever
+the buyer pays less than it promised, the last column says why.
+
+## Blending two bins
+`blend` tries every whole-kilogram way of filling one load from two bins. Name the two bins, and
+give the load's weight with `--kg`.
 
 ```
 $ tmp/main blend examples/buyer.json examples/farm.csv north south --kg 25000
@@ -48,20 +64,34 @@ It earns 8,250.00, against 6,099.16 unblended.
 Careful: with 1 kg less of north in the load, it's Standard.
 ```
 
+Each row is a range of mixes that are graded alike. Its weights go from one end of the range to the
+other, but its prices go from lowest to highest. So if a row shows two prices, the first price
+needn't belong to the first weight.
+
+"Upgrades" names the bins for which a mix is a better grade, which means another grade at a higher
+price. The program suggests the upgrade that gains most over selling the same kilograms unblended.
+It doesn't suggest a mix that only earns more in the same grade. The best mix is often right at a
+limit, so give [margins](#margins) if the buyer's tester may not agree with yours.
+
 A "Careful" line says if swapping one kilogram between the two wheats would change the grade, or
 would keep it but earn less than that mix's own wheat would unblended. It goes by your own readings,
 with margins or without, and is given even if a bin has no kilogram to spare. Nothing further off
-than a kilogram gets one.
+than a kilogram gets one. In this example the buyer rounds protein to whole points, so one kilogram
+costs a whole point of bonus.
 
 ```
+$ sed 's/"protein": {"places": 1/"protein": {"places": 0/' examples/buyer.json > tmp/buyer.json
+$ printf 'name,kg,protein,moisture,undersized\na,25000,15.5,11,3\nb,25000,11.4,11,3\n' > tmp/bins.csv
+$ tmp/main blend tmp/buyer.json tmp/bins.csv a b --kg 25000
+...
+Suggested blend: 18,903 kg of a and 6,097 kg of b.
+It's Hard, with 15% protein, 11.0% moisture, 3.0% undersized.
+It earns 8,750.00, against 8,628.06 unblended.
 Careful: with 1 kg less of a in the load, it earns 8,625.00, against 8,628.04 unblended.
 ```
 
 The time grows with the load and the table. A truckload takes a moment, but 100,000 tonnes take
 several seconds on the example's table, and about a minute on 15 grades with six adjustments each.
-
-It exits with 1 for a bad file or a blend that can't be made, 2 for a wrong command line, and 3 if
-its output was lost. Giving an option twice is a wrong command line, even with the same value.
 
 ## Margins
 Both commands take `--protein-margin`, `--moisture-margin` and `--undersized-margin`, which say how
@@ -108,14 +138,14 @@ Within the margins it's safe as Noodle, and earns at least 8,250.00.
 With no margins, the best mix gains 2,150.84.
 ```
 
-A blend takes three to five times as long with margins, however wide they are. 25,000 kg still takes
-a moment, or about two seconds on 15 grades with 200 adjustments each.
+Margins can make a blend about six times as slow, however wide they are. A load of 25,000 kg still
+takes a moment, or about two seconds on 15 grades with 200 adjustments each.
 
 ## Several trucks
-With `--trucks N`, from 1 to 1,000, a suggestion ends with the totals for that many trucks of the
-same mix. `--kg` and the earlier figures are still for one truck. The buyer pays for each truck by
-itself, so each total is one truck's figure times N, with no more rounding. With margins, a third
-line gives the least that they earn within them.
+A blend is for one truck unless you give `--trucks N`, from 1 to 1,000. The suggestion then ends
+with the totals for that many trucks of the same mix. `--kg` and the earlier figures are still for
+one truck. The buyer pays for each truck by itself, so each total is one truck's figure times N,
+with no more rounding. With margins, a third line gives the least that they earn within them.
 
 ```
 $ tmp/main blend examples/buyer.json examples/farm.csv north south --kg 12000 --trucks 3
@@ -150,6 +180,11 @@ $ tmp/main blend examples/buyer.json examples/farm.csv north south --kg 25000 --
 wheat: the two bins can't fill 3 trucks of 25,000 kg with one mix
 ```
 
+## Exit codes
+The program exits with 1 for a bad file or a blend that can't be made, 2 for a wrong command line,
+and 3 if its output was lost. Giving an option twice is a wrong command line, even with the same
+value.
+
 ## What it doesn't allow for
 - **Only the load size that you ask for is tried.** "No mix" doesn't rule out a smaller load that
   gains, so try another `--kg` if your better bin is small.
@@ -172,6 +207,8 @@ the tester did. Other columns are ignored.
 - **Protein has to be at least 1%,** before rounding, unless the row weighs 0 kg. Otherwise the file
   is refused, with that row's line. This catches readings written as fractions (0.142 for 14.2%).
   No other slip is guessed at.
+- **A file that's cut off inside its last number is graded as it reads.** If 12.5 loses its end and
+  becomes 1, nothing warns you, since a whole file may lack its last newline too.
 
 **The buyer's table** is JSON, like [examples/buyer.json](examples/buyer.json), whose numbers are
 made up. A field that isn't listed here is refused.
@@ -239,15 +276,15 @@ program stops with code 101 and prints no report. Once that check has passed, it
 mix the bins allow is in exactly one range, and that no other mix is in any.
 
 ## What's only tested
-- The old promise: the C estimator, the ladder and readings that it's given, and turning its answer
-  into a grade and a price.
-- That every load in a file is read, or the file is refused.
-- Reading the files and the command line, telling names apart, finding a bin by its name, and
-  refusing to blend a bin with itself.
-- The printed reports: which values go in each row and sentence, the count of disappointments, the
-  figures in a "Careful" line, what's at risk and its total, the gain with no margins, which reason
-  is given for bins that are too small, and that the ranges are in order and each differs from its
-  neighbors.
+- The old promise is only tested. That covers the C estimator, the ladder and readings that it's
+  given, and turning its answer into a grade and a price.
+- Tests check that every load in a file is read, or that the file is refused.
+- Reading the files and the command line is tested. So are telling names apart, finding a bin by its
+  name, and refusing to blend a bin with itself.
+- Tests check which values go in each row and sentence of a report. Those include the count of
+  disappointments, the figures in a "Careful" line, what's at risk and its total, the gain with no
+  margins, and the reason that's given for bins that are too small.
+- Tests check that the ranges are in order, and that each differs from its neighbors.
 
 Both reports are compared, whole, with ones written from a slow model, with margins and without. Its
 generated tables have four grades, its readings are from 10% to 12%, and its blends weigh up to 600
@@ -256,3 +293,6 @@ Beyond those there are only examples, and safe prices with one margin of up to a
 for up to 1,000 trucks of such blends are compared with the model's too.
 The scripts in test/ run the heaviest blend, 100,000 loads and 1,000 trucks on a table of two
 grades, and a truckload with the widest margins.
+
+To check all of this yourself, run `stet prove --thorough` and then
+`stet test --thorough --scripts`.
